@@ -1,0 +1,33 @@
+// The C module in legacy/, as Stet sees it. dispenser.c is the glue.
+import ./notes { Count, Notes, Slot, no_notes }
+
+// Where the notes are. The reject bin has two compartments, `rejected` and `uncollected`.
+pub data Counts {
+  cassettes: Notes = no_notes,
+  stacker: Notes = no_notes,
+  tray: Notes = no_notes,
+  rejected: Notes = no_notes,
+  uncollected: Notes = no_notes,
+  paid: Notes = no_notes,
+}
+
+pub type Misfeed = skew | double
+pub type Feed = stacked | misfed(Misfeed)
+
+// A note's place in its cassette. The next one to be picked is 1.
+pub type Position = Count where it >= 1
+
+pub foreign type Mechanics
+
+pub port Dispenser {
+  Mechanics.new() -> Mechanics
+  Mechanics.counts(self) readonly -> Counts
+  Mechanics.load(edit self, slot: Slot, count: Count)
+  Mechanics.settle(edit self)
+  Mechanics.flaw(edit self, slot: Slot, position: Position, misfeed: Misfeed)
+  Mechanics.pick(edit self, slot: Slot) -> Feed
+  Mechanics.purge(edit self)
+  Mechanics.present(edit self)
+  Mechanics.collect(edit self)
+  Mechanics.retract(edit self)
+}
