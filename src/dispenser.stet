@@ -11,7 +11,12 @@ pub data Counts {
   paid: Notes = no_notes,
 }
 
-pub type Misfeed = skew | double
+// How a pick can go wrong, and how many notes that sends to the bin.
+pub table Misfeed | notes: Count {
+  skew            | 1
+  double          | 2
+}
+
 pub type Feed = stacked | misfed(Misfeed)
 
 // A note's place in its cassette. The next one to be picked is 1.

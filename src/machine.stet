@@ -1,0 +1,125 @@
+// One cash machine: the C mechanics, and books that say where its notes should be.
+//
+// Nothing can be proved about C, so the claims are about the books. Each move is made in both, and
+// then the C counters have to match the books.
+import ./dispenser { Counts, Feed, Mechanics, Misfeed, Position }
+import ./notes { Count, Notes, Slot, max_bundle, no_notes, note_count, slots }
+
+// The count in each cassette that the crew swaps in, or none for a slot that they leave alone.
+pub type Refill = [Count?; slots]
+
+pub type Machine {
+  mechanics: Mechanics,
+  pub readonly loaded: Notes = no_notes,  // what the cassettes held after the last refill
+  pub readonly counts: Counts = Counts {},
+}
+  // No note appears or vanishes.
+  claim every slot in 0..slots { total_in(@counts, slot) == @loaded[slot] }
+
+fn total_in(counts: Counts, slot: Slot) -> Int {
+  counts.cassettes[slot]
+    + counts.stacker[slot]
+    + counts.tray[slot]
+    + counts.rejected[slot]
+    + counts.uncollected[slot]
+    + counts.paid[slot]
+}
+
+pub fn Machine.new() -> Machine { Machine { mechanics: Mechanics.new() } }
+
+// Whether the machine is between customers.
+pub spec fn Machine.is_idle(self) -> Bool {
+  @counts.stacker == no_notes and @counts.tray == no_notes
+}
+
+// The crew swaps cassettes, and takes away the old ones and what's in the bin.
+pub fn Machine.refill(edit self, refill: Refill) {
+  require @counts.stacker == no_notes and @counts.tray == no_notes
+
+  // Nothing from the bin goes back into a cassette.
+  claim every slot in 0..slots {
+    @counts.cassettes[slot] == (refill[slot] else (old @counts).cassettes[slot])
+  }
+
+  claim @counts == Counts { cassettes: @loaded }
+
+  var cassettes = @counts.cassettes
+  for slot in 0..slots {
+    count = refill[slot] else continue
+    @mechanics.load(slot, count)
+    cassettes[slot] = count
+  }
+
+  @mechanics.settle()
+  @loaded = cassettes
+  @counts = Counts { cassettes }
+  @audit()
+}
+
+// Makes a note misfeed when it's picked. Neither core can see that coming.
+pub fn Machine.flaw(edit self, slot: Slot, position: Position, misfeed: Misfeed) {
+  claim @counts == old @counts
+
+  @mechanics.flaw(slot, position, misfeed)
+  @audit()
+}
+
+pub fn Machine.pick(edit self, slot: Slot) -> Feed {
+  proved require @counts.cassettes[slot] > 0 and note_count(@counts.stacker) < max_bundle
+
+  feed = @mechanics.pick(slot)
+  match feed {
+    :stacked => {
+      @counts.cassettes[slot] -= 1
+      @counts.stacker[slot] += 1
+    }
+    :misfed(misfeed) => {
+      @counts.cassettes[slot] -= misfeed.notes
+      @counts.rejected[slot] += misfeed.notes
+    }
+  }
+
+  @audit()
+  feed
+}
+
+// Drops the whole stack into the bin.
+pub fn Machine.purge(edit self) {
+  @mechanics.purge()
+  move_all(edit @counts.stacker, edit @counts.rejected)
+  @audit()
+}
+
+pub fn Machine.present(edit self) {
+  @mechanics.present()
+  move_all(edit @counts.stacker, edit @counts.tray)
+  @audit()
+}
+
+pub fn Machine.collect(edit self) {
+  @mechanics.collect()
+  move_all(edit @counts.tray, edit @counts.paid)
+  @audit()
+}
+
+// Pulls back a bundle that nobody took.
+pub fn Machine.retract(edit self) {
+  @mechanics.retract()
+  move_all(edit @counts.tray, edit @counts.uncollected)
+  @audit()
+}
+
+fn move_all(edit from: Notes, edit to: Notes) {
+  claim from == no_notes
+    and every slot in 0..slots { to[slot] == (old to)[slot] + (old from)[slot] }
+
+  for slot in 0..slots { to[slot] += from[slot] }
+  from = no_notes
+}
+
+fn Machine.audit(self) {
+  counters = @mechanics.counts()
+  if counters != @counts {
+    panic("the C module counts {counters}, but the books have {@counts}")
+  }
+}
