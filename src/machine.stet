@@ -32,6 +32,18 @@ pub spec fn Machine.is_idle(self) -> Bool {
   @counts.stacker == no_notes and @counts.tray == no_notes
 }
 
+// Whether notes have only moved from the cassettes toward the tray or the bin.
+pub spec fn Machine.has_only_fed_since(self, before: Machine) -> Bool {
+  @loaded == before.loaded and has_only_fed(before.counts, @counts)
+}
+
+fn has_only_fed(before: Counts, after: Counts) -> Bool {
+  after.uncollected == before.uncollected and after.paid == before.paid and every slot in 0..slots {
+    after.cassettes[slot] <= before.cassettes[slot]
+      and after.rejected[slot] >= before.rejected[slot]
+  }
+}
+
 // The crew swaps cassettes, and takes away the old ones and what's in the bin.
 pub fn Machine.refill(edit self, refill: Refill) {
   require @counts.stacker == no_notes and @counts.tray == no_notes
@@ -91,6 +103,9 @@ pub fn Machine.purge(edit self) {
 }
 
 pub fn Machine.present(edit self) {
+  proved require @counts.tray == no_notes
+  claim @counts == Counts { ..old @counts, stacker: no_notes, tray: (old @counts).stacker }
+
   @mechanics.present()
   move_all(edit @counts.stacker, edit @counts.tray)
   @audit()

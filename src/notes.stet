@@ -11,6 +11,9 @@ pub const max_bundle = 40
 
 pub type Count = Int where 0 <= it <= cassette_capacity
 
+// The pesos that a customer asks for.
+pub type Amount = Int where it >= 1
+
 // How many notes of each denomination are in one place, by slot.
 pub type Notes = [Count; slots]
 pub const no_notes: Notes = [0; slots]

@@ -1,0 +1,77 @@
+// The new core: it picks the notes that `choose` plans, and plans again after a misfeed.
+import ./choice { choose }
+import ./machine { Machine }
+import ./notes { Amount, Notes, max_bundle, no_notes, note_count, pays, slots, value }
+
+// Puts `amount` in the tray and returns true, or refuses for lack of notes.
+//
+// A misfeed only costs the notes that misfed. Those that are already stacked stay, unless nothing
+// that's left can complete them. There's no limit on tries, since each misfeed uses up a note.
+pub fn dispense(edit machine: Machine, amount: Amount) -> Bool {
+  proved require machine.is_idle()
+
+  claim if result { value(machine.counts.tray) == amount } else { machine.counts.tray == no_notes }
+  claim note_count(machine.counts.tray) <= max_bundle and machine.counts.stacker == no_notes
+
+  // It only refuses if no allowed combination is left.
+  claim if not result {
+    every bundle: Notes {
+      not pays(bundle, amount, machine.counts.cassettes, max_bundle)
+    }
+  }
+
+  // It can't get there by throwing notes away: without a misfeed, nothing goes to the bin.
+  claim if Machine.pick never returned :misfed(_) {
+    machine.counts.rejected == (old machine).counts.rejected
+  }
+
+  claim machine.has_only_fed_since(old machine)
+  claim terminates
+
+  loop {
+    decreases (note_count(machine.counts.cassettes), note_count(machine.counts.stacker))
+
+    stacked = machine.counts.stacker
+    room = max_bundle - note_count(stacked)
+    if choose(amount - value(stacked), machine.counts.cassettes, room) is some(rest) {
+      if stack(edit machine, rest) {
+        machine.present()
+        return true
+      }
+    } else if stacked == no_notes {
+      return false
+    } else {
+      machine.purge()
+    }
+  }
+}
+
+// Adds `plan` to the stacker, or returns false at the first misfeed. Large notes go first, so that
+// a stack that has to be purged seldom has small ones in it.
+fn stack(edit machine: Machine, plan: Notes) -> Bool {
+  proved require every slot in 0..slots { plan[slot] <= machine.counts.cassettes[slot] }
+  proved require note_count(machine.counts.stacker) + note_count(plan) <= max_bundle
+  claim if result {
+    every slot in 0..slots {
+      machine.counts.stacker[slot] == (old machine).counts.stacker[slot] + plan[slot]
+    }
+  } else {
+    note_count(machine.counts.cassettes) < note_count((old machine).counts.cassettes)
+  }
+
+  var left = plan
+  while left.find_last_where(count => count > 0) is some(next) {
+    invariant every slot in 0..slots {
+      left[slot] <= machine.counts.cassettes[slot]
+        and machine.counts.stacker[slot] + left[slot]
+          == (old machine).counts.stacker[slot] + plan[slot]
+    }
+
+    decreases note_count(left)
+
+    if machine.pick(next) is :misfed(_) { return false }
+    left[next] -= 1
+  }
+
+  true
+}
