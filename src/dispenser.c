@@ -1,11 +1,13 @@
 // The glue between dispenser.stet and the C module in legacy/.
 // files: legacy
-// cc: -Ilegacy legacy/dispenser.c
+// cc: -Ilegacy legacy/dispenser.c legacy/core.c
 #include <stdlib.h>
+#include "core.h"
 #include "dispenser.h"
 #include "stet.h"
 
 _Static_assert(sizeof(IntArray6) == DSP_SLOTS * sizeof(int64_t), "both sides have the same slots");
+_Static_assert(sizeof(long) >= sizeof(int64_t), "any amount fits in a long");
 
 struct Mechanics {
   DISPENSER dispenser;
@@ -53,6 +55,15 @@ static Feed dispenser_Mechanics_pick(Mechanics *self, int64_t slot) {
     case DSP_SKEWED: return (Feed){.kind = Feed_misfed, .misfed = Misfeed_skew};
     case DSP_DOUBLED: return (Feed){.kind = Feed_misfed, .misfed = Misfeed_double};
     default: abort();  // Machine.pick never asks for a pick that can't be made.
+  }
+}
+
+static Reply dispenser_Mechanics_run_old_core(Mechanics *self, int64_t amount) {
+  switch (core_dispense(&self->dispenser, amount)) {
+    case CORE_PRESENTED: return (Reply){.kind = Reply_presented};
+    case CORE_NO_NOTES: return (Reply){.kind = Reply_refused, .refused = Refusal_lack_of_notes};
+    case CORE_MISFEEDS: return (Reply){.kind = Reply_refused, .refused = Refusal_misfeeds};
+    default: abort();
   }
 }
 

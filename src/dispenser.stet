@@ -1,5 +1,5 @@
 // The C module in legacy/, as Stet sees it. dispenser.c is the glue.
-import ./notes { Count, Notes, Slot, no_notes }
+import ./notes { Amount, Count, Notes, Slot, no_notes }
 
 // Where the notes are. The reject bin has two compartments, `rejected` and `uncollected`.
 pub data Counts {
@@ -22,6 +22,10 @@ pub type Feed = stacked | misfed(Misfeed)
 // A note's place in its cassette. The next one to be picked is 1.
 pub type Position = Count where it >= 1
 
+// A core's answer to a request. After `presented`, the bundle is in the tray.
+pub type Reply = presented | refused(Refusal)
+pub type Refusal = lack_of_notes | misfeeds
+
 pub foreign type Mechanics
 
 pub port Dispenser {
@@ -35,4 +39,5 @@ pub port Dispenser {
   Mechanics.present(edit self)
   Mechanics.collect(edit self)
   Mechanics.retract(edit self)
+  Mechanics.run_old_core(edit self, amount: Amount) -> Reply
 }

@@ -2,8 +2,8 @@
 //
 // Nothing can be proved about C, so the claims are about the books. Each move is made in both, and
 // then the C counters have to match the books.
-import ./dispenser { Counts, Feed, Mechanics, Misfeed, Position }
-import ./notes { Count, Notes, Slot, max_bundle, no_notes, note_count, slots }
+import ./dispenser { Counts, Feed, Mechanics, Misfeed, Position, Reply }
+import ./notes { Amount, Count, Notes, Slot, max_bundle, no_notes, note_count, slots, value }
 
 // The count in each cassette that the crew swaps in, or none for a slot that they leave alone.
 pub type Refill = [Count?; slots]
@@ -122,6 +122,29 @@ pub fn Machine.retract(edit self) {
   @mechanics.retract()
   move_all(edit @counts.tray, edit @counts.uncollected)
   @audit()
+}
+
+// The old core makes its own moves, so the books take its counts once they've kept to the rules.
+pub fn Machine.run_old_core(edit self, amount: Amount) -> Reply {
+  proved require @is_idle()
+  claim @has_only_fed_since(old self) and @counts.stacker == no_notes
+  claim if result is :presented { value(@counts.tray) == amount } else { @counts.tray == no_notes }
+  claim note_count(@counts.tray) <= max_bundle
+
+  reply = @mechanics.run_old_core(amount)
+  counters = @mechanics.counts()
+  owed = if reply is :presented { amount } else { 0 }
+  if value(counters.tray) != owed or note_count(counters.tray) > max_bundle {
+    panic("the old core presented {counters.tray} for {owed} pesos")
+  }
+
+  is_balanced = every slot in 0..slots { total_in(counters, slot) == @loaded[slot] }
+  if not is_balanced or not has_only_fed(@counts, counters) or counters.stacker != no_notes {
+    panic("the old core's counts can't go from {@counts} to {counters}")
+  }
+
+  @counts = counters
+  reply
 }
 
 fn move_all(edit from: Notes, edit to: Notes) {

@@ -45,3 +45,53 @@ test "mechanics that put purged notes back in the cassette are caught" {
     machine.purge()
   }) fails tasks.StopReport { reason: :panic, .. }
 }
+
+test "the old core takes the largest notes first" {
+  var machine = stocked()
+  expect machine.run_old_core(1700) == :presented
+  expect machine.counts == Counts { cassettes: [0, 0, 8, 0, 7, 0], tray: [0, 0, 2, 0, 3, 0] }
+}
+
+test "the old core refuses when largest-first leaves a remainder, or too many notes" {
+  var machine = Machine.new()
+  machine.refill([none, none, none, 99, 9, none])
+  expect machine.run_old_core(each(600, 10_900, Int.max_value())) == :refused(:lack_of_notes)
+  expect machine.counts == Counts { cassettes: machine.loaded }
+}
+
+test "the old core purges its whole stack after a misfeed" {
+  var machine = stocked()
+  machine.flaw(2, 2, :skew)
+  expect machine.run_old_core(1200) == :presented
+  expect machine.counts.tray == [0, 0, 2, 0, 2, 0] and machine.counts.rejected == [0, 0, 2, 0, 2, 0]
+}
+
+test "the old core gives up at its third misfeed" {
+  var machine = stocked()
+  misfeeds = each(2, 3)
+  for position in 1..=misfeeds { machine.flaw(2, position, :skew) }
+  expect machine.run_old_core(600) == if misfeeds == 3 { :refused(:misfeeds) } else { :presented }
+}
+
+// Each is what the counters might show after a request for 500, with one 100 already in the bin.
+table Fault     | counters: Counts {
+  short_bundle  | Counts { cassettes: [0, 0, 5, 0, 10, 0], tray: [0, 0, 4, 0, 0, 0], rejected: one_100 }
+  lost_note     | Counts { cassettes: [0, 0, 9, 0, 8, 0], tray: one_500, rejected: one_100 }
+  reused_reject | Counts { cassettes: [0, 0, 10, 0, 9, 0], tray: one_500 }
+  left_stacked  | Counts { cassettes: [0, 0, 9, 0, 8, 0], stacker: one_500, tray: one_500, rejected: one_100 }
+}
+
+const one_100: Notes = [0, 0, 1, 0, 0, 0]
+const one_500: Notes = [0, 0, 0, 0, 1, 0]
+
+test "an old core that breaks a rule is caught" {
+  fault = each(Fault.all)
+  sim.allow_panics(1)
+  expect tasks.isolated(() => {
+    var machine = stocked()
+    _ = machine.pick(2)
+    machine.purge()
+    Dispenser.counts.answer_next(fault.counters)
+    _ = machine.run_old_core(500)
+  }) fails tasks.StopReport { reason: :panic, .. }
+}
