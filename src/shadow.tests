@@ -1,0 +1,141 @@
+// Notes are listed as [20s, 50s, 100s, 200s, 500s, 1000s].
+
+test "the old core overlooks a combination that the new one pays" {
+  var shadow = Shadow.new()
+  shadow.refill([none, none, none, 5, 5, none])
+  served = shadow.withdraw(Withdrawal { amount: 600 })
+  expect served.older.outcome == :overlooked([0, 0, 0, 3, 0, 0])
+  expect served.newer.outcome == :presented([0, 0, 0, 3, 0, 0])
+}
+
+test "uncollected notes can't pay the next customer" {
+  core = each(Core.all)
+  var shadow = Shadow.new()
+  shadow.refill([none, none, none, none, 2, none])
+  first = shadow.withdraw(Withdrawal { amount: 1000, is_collected: false })
+  expect first.of(core).after == Counts { uncollected: [0, 0, 0, 0, 2, 0] }
+  expect first.of(core).ran_out(4) and not first.of(core).ran_out(3)
+
+  second = shadow.withdraw(Withdrawal { amount: 500 })
+  expect second.of(core).outcome == :no_combination and not second.of(core).ran_out(4)
+}
+
+test "both machines get the same flawed notes, and only the old core gives up" {
+  var shadow = Shadow.new()
+  shadow.refill([none, none, 9, none, 9, none])
+  for position in 1..=3 { shadow.flaw(2, position, :skew) }
+  served = shadow.withdraw(Withdrawal { amount: 600 })
+  expect served.older.outcome == :gave_up and served.older.rejected() == [0, 0, 3, 0, 3, 0]
+  expect served.newer.outcome == :presented([0, 0, 1, 0, 1, 0])
+  expect served.newer.rejected() == [0, 0, 3, 0, 0, 0]
+}
+
+// The model follows each note by itself. A cassette is a queue of notes, each sound or flawed.
+const faces = [20, 50, 100, 200, 500, 1000]
+
+type Model { queues: List<List<Misfeed?>>, rejected: Notes = [0; 6] }
+
+fn Model.stock(self) -> Notes {
+  var stock: Notes = [0; 6]
+  for slot, queue in @queues { stock[slot] = queue.size }
+  stock
+}
+
+// Picks `plan` from the largest note down, and returns false at a misfeed.
+fn Model.stack(edit self, plan: Notes, edit stacked: Notes) -> Bool {
+  for slot in reverse 0..6 {
+    for _ in 0..plan[slot] {
+      if @queues[slot].remove(0) is some(misfeed) {
+        @rejected[slot] += 1
+        if misfeed is :double and not @queues[slot].is_empty() {
+          _ = @queues[slot].remove(0)
+          @rejected[slot] += 1
+        }
+
+        return false
+      }
+
+      stacked[slot] += 1
+    }
+  }
+
+  true
+}
+
+fn Model.purge(edit self, stacked: Notes) {
+  for slot in 0..6 { @rejected[slot] += stacked[slot] }
+}
+
+fn Model.old_bundle(edit self, amount: Int) -> Notes? {
+  for _ in 0..3 {
+    var plan: Notes = [0; 6], owed = amount, stacked: Notes = [0; 6]
+    for slot in reverse 0..6 {
+      while owed >= faces[slot] and plan[slot] < @queues[slot].size {
+        plan[slot] += 1
+        owed -= faces[slot]
+      }
+    }
+
+    if owed > 0 or plan.sum() > 40 { return none }
+    if @stack(plan, edit stacked) { return stacked }
+    @purge(stacked)
+  }
+
+  none
+}
+
+// This models the recovery. It shares `choose`, which has a model of its own in choice.tests.
+fn Model.new_bundle(edit self, amount: Int) -> Notes? {
+  while choose(amount, @stock(), 40) is not none {
+    var stacked: Notes = [0; 6]
+    while choose(amount - value(stacked), @stock(), 40 - stacked.sum()) is some(plan) {
+      if @stack(plan, edit stacked) { return stacked }
+    }
+
+    @purge(stacked)
+  }
+
+  none
+}
+
+// Few notes and small amounts, so that flaws are met and cassettes run out.
+type Few = Int where 0 <= it <= 15
+type Near = Int where 1 <= it <= 4
+
+type Step =
+  | swap(Slot, Few)
+  | flaw(Slot, Near, Misfeed)
+  | withdraw(two_hundreds: Few, tens: Few, is_collected: Bool)
+
+test "both machines agree with a model that follows each note" (load: [Few; 6], steps: List<Step>) {
+  core = each(Core.all)
+  var shadow = Shadow.new()
+  shadow.refill([load[0], load[1], load[2], load[3], load[4], load[5]])
+  var model = Model { queues: load.map(count => sound_notes(count)) }
+  for step in steps {
+    match step {
+      :swap(slot, count) => {
+        var refill: Refill = [none; 6]
+        refill[slot] = count
+        shadow.refill(refill)
+        model.queues[slot] = sound_notes(count)
+        model.rejected = [0; 6]
+      }
+      :flaw(slot, position, misfeed) => {
+        shadow.flaw(slot, position, misfeed)
+        if position <= model.queues[slot].size { model.queues[slot][position - 1] = misfeed }
+      }
+      :withdraw(two_hundreds, tens, is_collected) => {
+        amount = 200 * two_hundreds + 10 * tens + 20
+        served = shadow.withdraw(Withdrawal { amount, is_collected })
+        service = served.of(core)
+        expected = if core is :older { model.old_bundle(amount) } else { model.new_bundle(amount) }
+        bundle: Notes? = if service.outcome is :presented(notes) { notes } else { none }
+        expect bundle == expected
+        expect service.after.cassettes == model.stock() and service.after.rejected == model.rejected
+      }
+    }
+  }
+}
+
+fn sound_notes(count: Few) -> List<Misfeed?> { List.filled(count, none) }
