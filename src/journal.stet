@@ -1,0 +1,100 @@
+// Reads the journal, which has a line for each thing that happens to the machine:
+//
+//   2027-01-04 08:00 refill 300x50 2000x500
+//   2027-01-04 09:10 misfeed 500 double at 3
+//   2027-01-04 09:15 withdraw 1550 uncollected
+import time
+import ./dispenser { Misfeed, Position }
+import ./machine { Refill }
+import ./notes { Amount, Count, Slot, pesos, slots }
+import ./shadow { Withdrawal }
+
+pub type Event = refill(Refill) | misfeed(Slot, Position, Misfeed) | withdraw(Withdrawal)
+
+// `when` is the date and the time as they were written.
+pub data Entry { when: Text, event: Event }
+
+pub table Problem | message: LogLine {
+  not_utf8        | "the line isn't UTF-8"
+  bad_time        | "expected a date and a time, such as 2027-01-04 09:15"
+  out_of_order    | "the time is earlier than the last event's"
+  bad_event       | "expected refill, misfeed or withdraw"
+  bad_refill      | "expected cassettes as COUNTxNOTE, such as 2000x500"
+  bad_count       | "a cassette holds 0 to 9999 notes"
+  bad_note        | "a note is 20, 50, 100, 200, 500 or 1000 pesos"
+  repeated_note   | "there's only one cassette for each note"
+  bad_misfeed     | "expected misfeed NOTE skew or misfeed NOTE double, and then perhaps at POSITION"
+  bad_position    | "a position is from 1 to 9999"
+  bad_withdrawal  | "expected withdraw AMOUNT, and then perhaps uncollected"
+  bad_amount      | "an amount is a whole number of pesos, from 1 to 9223372036854775807"
+}
+
+pub type Journal { pub readonly entries: List<Entry>, latest: Moment? }
+
+pub fn Journal.new() -> Journal { Journal { entries: [], latest: none } }
+
+pub fn Journal.add_line(edit self, line: [u8]) {
+  (before_comment, _) = line.cut('#')
+  text = before_comment.utf8() else fail Problem.not_utf8
+  words = text.words().list()
+  if words.is_empty() { return }
+
+  [date, clock, ..] = words else fail Problem.bad_time
+  moment = parse_moment(date, clock) else fail Problem.bad_time
+  if @latest is some(latest) and moment < latest { fail Problem.out_of_order }
+
+  event = match words.get(2) else "" {
+    "refill" => parse_refill(words[3..])
+    "misfeed" => parse_misfeed(words[3..])
+    "withdraw" => parse_withdrawal(words[3..])
+    else => fail Problem.bad_event
+  }
+
+  @entries.push(Entry { when: "{date} {clock}", event })
+  @latest = moment
+}
+
+fn parse_moment(date: Str, clock: Str) -> Moment? {
+  day = try time.Date.parse(date)
+  day.at(try time.TimeOfDay.parse(clock))
+}
+
+fn parse_refill(words: [Str]) -> Event {
+  if words.is_empty() { fail Problem.bad_refill }
+
+  var refill: Refill = [none; slots]
+  for word in words {
+    (count, some(note)) = word.cut('x') else fail Problem.bad_refill
+    slot = parse_note(note)
+    if refill[slot] is not none { fail Problem.repeated_note }
+    number = count.to_int() else fail Problem.bad_count
+    refill[slot] = Count.of(number) else fail Problem.bad_count
+  }
+
+  :refill(refill)
+}
+
+fn parse_misfeed(words: [Str]) -> Event {
+  (note, kind, place) = match words {
+    [note, kind] => (note, kind, "1")
+    [note, kind, "at", place] => (note, kind, place)
+    else => fail Problem.bad_misfeed
+  }
+
+  misfeed = Misfeed.from_name(kind) else fail Problem.bad_misfeed
+  number = place.to_int() else fail Problem.bad_position
+  position = Position.of(number) else fail Problem.bad_position
+  :misfeed(parse_note(note), position, misfeed)
+}
+
+fn parse_withdrawal(words: [Str]) -> Event {
+  [digits] | [digits, "uncollected"] = words else fail Problem.bad_withdrawal
+  number = digits.to_int() else fail Problem.bad_amount
+  amount = Amount.of(number) else fail Problem.bad_amount
+  :withdraw(Withdrawal { amount, is_collected: words.size == 1 })
+}
+
+fn parse_note(word: Str) -> Slot {
+  note = word.to_int() else fail Problem.bad_note
+  pesos.find(note) else fail Problem.bad_note
+}

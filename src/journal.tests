@@ -1,0 +1,52 @@
+fn entries_in(text: Str) -> List<Entry> {
+  var journal = Journal.new()
+  for line in text.lines() { journal.add_line(line) }
+  journal.entries
+}
+
+fn event(text: Str) -> Event { entries_in("2027-01-04 09:15 {text}")[0].event }
+
+expect event("refill 9999x500 0x20") == :refill([0, none, none, none, 9999, none])
+expect event("misfeed 50 skew") == :misfeed(1, 1, :skew)
+expect event("misfeed 1000 double at 9999") == :misfeed(5, 9999, :double)
+expect event("withdraw 1") == :withdraw(Withdrawal { amount: 1 })
+
+expect event("withdraw\t 600  uncollected # left in a hurry")
+  == :withdraw(Withdrawal { amount: 600, is_collected: false })
+
+test "comments and blank lines are skipped, and events may share a time" {
+  text = "# Monday\n\n2027-01-04 09:15 withdraw 50\n \n2027-01-04 09:15:00 withdraw 20"
+  expect entries_in(text).map(entry => entry.when) == ["2027-01-04 09:15", "2027-01-04 09:15:00"]
+}
+
+test "a time has to be real, and in order" {
+  expect entries_in(each("withdraw", "withdraw 50", "2027-02-29 09:15 withdraw 50")) fails :bad_time
+  expect entries_in("2027-01-04 24:00 withdraw 50") fails :bad_time
+  expect entries_in(
+    "2027-01-05 09:15 withdraw 50\n2027-01-04 23:00 withdraw 50"
+  ) fails :out_of_order
+}
+
+expect event(each("", "deposit 50")) fails :bad_event
+expect event(each("refill", "refill 500")) fails :bad_refill
+expect event(each("refill 10000x50", "refill -1x50", "refill x50")) fails :bad_count
+expect event(each("refill 5x10", "refill 5x", "misfeed 25 skew")) fails :bad_note
+expect event("refill 5x50 6x50") fails :repeated_note
+expect event(each("misfeed 50", "misfeed 50 jam", "misfeed 50 skew 3")) fails :bad_misfeed
+expect event(each("misfeed 50 skew at 0", "misfeed 50 skew at 10000")) fails :bad_position
+expect event(each("withdraw", "withdraw 50 later")) fails :bad_withdrawal
+expect event("withdraw {each("0", "-50", "50.5", "9223372036854775808")}") fails :bad_amount
+
+test "only a comment may be in another encoding" {
+  var journal = Journal.new()
+  journal.add_line(['#', 0xf1])
+  expect journal.add_line([0xf1]) fails :not_utf8
+}
+
+test "a damaged line is read or refused, and never panics" (at: u8, byte: u8?) {
+  text = each("refill 30x50 20x500", "misfeed 500 double at 3", "withdraw 1550 uncollected")
+  var line = concat(["2027-01-04 09:15 {text}"]), journal = Journal.new()
+  index = Int(at) % line.size
+  if byte is some(new_byte) { line[index] = new_byte } else { line.truncate(index) }
+  journal.add_line(line) catch _ { expect journal.entries.is_empty() }
+}
