@@ -40,6 +40,12 @@ pub fn Both.of(self, core: Core) -> read T {
   }
 }
 
+pub fn bundles_differ(served: Both<Service>) -> Bool {
+  served.older.outcome is :presented(one)
+    and served.newer.outcome is :presented(other)
+    and one != other
+}
+
 pub type Shadow { older: Machine, newer: Machine }
   claim @older.is_idle() and @newer.is_idle()
 
