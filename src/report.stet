@@ -25,7 +25,7 @@ pub fn describe_withdrawal(when: Str, withdrawal: Withdrawal, served: Both<Servi
     text.add("\n  {core.label}  {describe_service(served.of(core))}")
   }
 
-  text + "\n"
+  text + "\n\n"
 }
 
 fn is_routine(service: Service) -> Bool {

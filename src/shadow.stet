@@ -51,6 +51,13 @@ pub type Shadow { older: Machine, newer: Machine }
 
 pub fn Shadow.new() -> Shadow { Shadow { older: Machine.new(), newer: Machine.new() } }
 
+pub fn Shadow.of(self, core: Core) -> read Machine {
+  match core {
+    :older => @older
+    :newer => @newer
+  }
+}
+
 pub fn Shadow.refill(edit self, refill: Refill) {
   @older.refill(refill)
   @newer.refill(refill)
