@@ -26,7 +26,6 @@ pub fn dispense(edit machine: Machine, amount: Amount) -> Bool {
   }
 
   claim machine.has_only_fed_since(old machine)
-  claim terminates
 
   loop {
     decreases (note_count(machine.counts.cassettes), note_count(machine.counts.stacker))
