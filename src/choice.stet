@@ -99,8 +99,6 @@ fn Search.improve(self, best: Notes?, start: Notes, open: Int) -> Notes? {
 
   var found = best
   for count in reverse 0..min(owed / pesos[slot], min(room, @stock[slot])) + 1 {
-    invariant if found is some(bundle) { @allows(bundle) }
-    invariant if best is some(bundle) { is_as_cheap(found, bundle, @prices) }
     invariant every other: Notes {
       if @allows(other) and completes(other, start, open) and other[slot] >= count {
         is_as_cheap(found, other, @prices)

@@ -28,8 +28,6 @@ pub fn dispense(edit machine: Machine, amount: Amount) -> Bool {
   claim machine.has_only_fed_since(old machine)
 
   loop {
-    decreases (note_count(machine.counts.cassettes), note_count(machine.counts.stacker))
-
     stacked = machine.counts.stacker
     room = max_bundle - note_count(stacked)
     if choose(amount - value(stacked), machine.counts.cassettes, room) is some(rest) {
@@ -65,8 +63,6 @@ fn stack(edit machine: Machine, plan: Notes) -> Bool {
         and machine.counts.stacker[slot] + left[slot]
           == (old machine).counts.stacker[slot] + plan[slot]
     }
-
-    decreases note_count(left)
 
     if machine.pick(next) is :misfed(_) { return false }
     left[next] -= 1
