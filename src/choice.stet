@@ -40,10 +40,55 @@ fn cost(bundle: Notes, prices: Prices) -> Int {
     + bundle[5] * prices[5]
 }
 
+// Whether `bundle` is allowed, and no other allowed combination should win over it.
+pub spec fn is_best(bundle: Notes, amount: Int, stock: Notes, room: Int) -> Bool {
+  pays(bundle, amount, stock, room) and every other: Notes {
+    if pays(other, amount, stock, room) { is_as_good(bundle, other, stock) }
+  }
+}
+
+// The cheaper one wins, and an exact tie goes to the most of the largest note, then of the next.
+spec fn is_as_good(one: Notes, other: Notes, stock: Notes) -> Bool {
+  exact_cost(one, stock) <= exact_cost(other, stock)
+    and if exact_cost(one, stock) == exact_cost(other, stock) {
+      largest_first(one) >= largest_first(other)
+    }
+}
+
+spec fn largest_first(bundle: Notes) -> (Int, Int, Int, Int, Int, Int) {
+  (bundle[5], bundle[4], bundle[3], bundle[2], bundle[1], bundle[0])
+}
+
+// The sum of a bundle's shares, with 20s, 50s and 100s counting double.
+spec fn exact_cost(bundle: Notes, stock: Notes) -> Int {
+  2 * bundle[0] * share(0, stock)
+    + 2 * bundle[1] * share(1, stock)
+    + 2 * bundle[2] * share(2, stock)
+    + bundle[3] * share(3, stock)
+    + bundle[4] * share(4, stock)
+    + bundle[5] * share(5, stock)
+}
+
+// One note's share of its cassette, as a numerator over `product(stock)`.
+spec fn share(slot: Slot, stock: Notes) -> Int {
+  // Nothing is rounded.
+  claim result > 0 and if stock[slot] > 0 { result * stock[slot] == product(stock) }
+
+  var others = stock
+  others[slot] = 1
+  product(others)
+}
+
+// Multiplies the counts that aren't 0.
+spec fn product(counts: Notes) -> Int {
+  max(counts[0], 1) * max(counts[1], 1) * max(counts[2], 1) * max(counts[3], 1) * max(counts[4], 1)
+    * max(counts[5], 1)
+}
+
 // Returns the cheapest bundle of at most `room` notes from `stock` that totals `amount`. Of equally
 // cheap ones, it's the one with the most of the largest note, then of the next, and so on.
 pub fn choose(amount: Int, stock: Notes, room: Room) -> Notes? {
-  claim if result is some(bundle) { pays(bundle, amount, stock, room) }
+  claim if result is some(bundle) { is_best(bundle, amount, stock, room) }
 
   // If any combination is allowed then there's an answer, and none is cheaper.
   claim every other: Notes {

@@ -31,16 +31,17 @@ test "an amount that no notes make has no bundle" {
   expect choose(20, no_notes, 40) is none
 }
 
-// Every bundle that can be made from `stock`.
-fn all_bundles(stock: Notes) -> List<Notes> {
+// Every allowed combination, in order of the most of the largest note, then of the next.
+fn allowed_bundles(amount: Int, stock: Notes, room: Room) -> List<Notes> {
   var bundles: List<Notes> = [no_notes]
-  for slot in 0..6 {
+  for slot in reverse 0..6 {
     var longer = List<Notes>()
     for bundle in bundles {
-      for count in 0..=stock[slot] {
+      most = min(stock[slot], room - bundle.sum())
+      for count in reverse 0..=most {
         var next = bundle
         next[slot] = count
-        longer.push(next)
+        if worth(next) == amount or slot > 0 and worth(next) < amount { longer.push(next) }
       }
     }
 
@@ -50,33 +51,75 @@ fn all_bundles(stock: Notes) -> List<Notes> {
   bundles
 }
 
-type Few = Int where 0 <= it <= 4
-
-// The model's shares are exact, in twelfths, so rounding may break a tie differently.
-test "agrees with trying every bundle" (few: [Few; 6], wanted: [Few; 6], room: Room) {
-  stock: Notes = [few[0], few[1], few[2], few[3], few[4], few[5]]
-  amount = worth([wanted[0], wanted[1], wanted[2], wanted[3], wanted[4], wanted[5]])
-  allowed = all_bundles(stock).filter(bundle => worth(bundle) == amount and bundle.sum() <= room)
-  chosen = choose(amount, stock, room) else {
-    expect allowed.is_empty()
-    return
-  }
-
-  expect allowed.has(chosen)
-  expect allowed.all(other => twelfths(chosen, stock) <= twelfths(other, stock))
-}
-
 fn worth(bundle: Notes) -> Int {
   var total = 0
   for slot, face in [20, 50, 100, 200, 500, 1000] { total += face * bundle[slot] }
   total
 }
 
-fn twelfths(bundle: Notes, stock: Notes) -> Int {
-  var total = 0
+// Adds up the differences between the two bundles' shares as a fraction.
+fn is_cheaper(one: Notes, other: Notes, stock: Notes) -> Bool {
+  var numerator: i128 = 0, denominator: i128 = 1
   for slot, weight in [2, 2, 2, 1, 1, 1] {
-    if bundle[slot] > 0 { total += weight * 12 * bundle[slot] / stock[slot] }
+    if one[slot] == other[slot] { continue }
+    numerator = numerator * stock[slot] + weight * (one[slot] - other[slot]) * denominator
+    denominator *= stock[slot]
   }
 
-  total
+  numerator < 0
+}
+
+fn first_of_the_cheapest(amount: Int, stock: Notes, room: Room) -> Notes? {
+  allowed = allowed_bundles(amount, stock, room)
+  var best = try allowed.first()
+  for bundle in allowed {
+    if is_cheaper(bundle, best, stock) { best = bundle }
+  }
+
+  best
+}
+
+type Few = Int where 0 <= it <= 4
+
+test "agrees with trying every bundle" (few: [Few; 6], wanted: [Few; 6], room: Room) {
+  stock: Notes = [few[0], few[1], few[2], few[3], few[4], few[5]]
+  amount = worth([wanted[0], wanted[1], wanted[2], wanted[3], wanted[4], wanted[5]])
+  expect choose(amount, stock, room) == first_of_the_cheapest(amount, stock, room)
+}
+
+type Tens = Int where 1 <= it <= 200
+
+test "agrees with trying every bundle, at any counts" (stock: Notes, tens: Tens) {
+  expect choose(10 * tens, stock, 40) == first_of_the_cheapest(10 * tens, stock, 40)
+}
+
+// Multiples of this load make a peso cost the same in every cassette.
+const level_load: Notes = [100, 40, 20, 5, 2, 1]
+
+type Multiple = Int where 1 <= it <= 99
+type Cassette = level | one_short | one_over | empty
+
+test "agrees with trying every bundle, among ties and near ties" (
+  multiple: Multiple,
+  cassettes: [Cassette; 6],
+  tens: Tens,
+) {
+  var stock = no_notes
+  for slot, cassette in cassettes {
+    stock[slot] = match cassette {
+      :level => multiple * level_load[slot]
+      :one_short => multiple * level_load[slot] - 1
+      :one_over => multiple * level_load[slot] + 1
+      :empty => 0
+    }
+  }
+
+  expect choose(10 * tens, stock, 40) == first_of_the_cheapest(10 * tens, stock, 40)
+}
+
+test "shares are exact with six cassettes that are full or nearly so" {
+  stock: Notes = each([9999; 6], [9999, 9998, 9997, 9995, 9991, 9989])
+  amount = each(60, 1110, 1990)
+  expect choose(amount, stock, 40) == first_of_the_cheapest(amount, stock, 40)
+  expect choose(40_000, stock, 40) == [0, 0, 0, 0, 0, 40]
 }

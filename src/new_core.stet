@@ -1,5 +1,5 @@
 // The new core: it picks the notes that `choose` plans, and plans again after a misfeed.
-import ./choice { choose }
+import ./choice { choose, is_best }
 import ./machine { Machine }
 import ./notes { Amount, Notes, max_bundle, no_notes, note_count, pays, slots, value }
 
@@ -25,9 +25,27 @@ pub fn dispense(edit machine: Machine, amount: Amount) -> Bool {
     machine.counts.rejected == (old machine).counts.rejected
   }
 
+  // Every plan is the best one for what's still owed, from what's in the cassettes by then.
+  claim before stack(planned, plan) {
+    stacked = planned.counts.stacker
+    is_best(
+      plan,
+      amount - value(stacked),
+      planned.counts.cassettes,
+      max_bundle - note_count(stacked),
+    )
+  }
+
+  // Without a misfeed, the first plan is what's presented.
+  claim if result and Machine.pick never returned :misfed(_) {
+    is_best(machine.counts.tray, amount, (old machine).counts.cassettes, max_bundle)
+  }
+
   claim machine.has_only_fed_since(old machine)
 
   loop {
+    invariant if Machine.pick never returned :misfed(_) { machine.counts == (old machine).counts }
+
     stacked = machine.counts.stacker
     room = max_bundle - note_count(stacked)
     if choose(amount - value(stacked), machine.counts.cassettes, room) is some(rest) {

@@ -1,5 +1,5 @@
 // Serves each withdrawal on two machines, one with the old core and one with the new.
-import ./choice { choose }
+import ./choice { choose, is_best }
 import ./dispenser { Counts, Misfeed, Position, Reply }
 import ./machine { Machine, Refill }
 import ./new_core
@@ -94,7 +94,7 @@ fn serve(edit machine: Machine, core: Core, withdrawal: Withdrawal) -> Service {
   }
 
   claim if result.outcome is :overlooked(bundle) {
-    pays(bundle, withdrawal.amount, result.after.cassettes, max_bundle)
+    is_best(bundle, withdrawal.amount, result.after.cassettes, max_bundle)
   }
 
   // Nothing enters a cassette or leaves the bin.
