@@ -3,42 +3,12 @@
 // A note's price is the share of its cassette that it takes, and a small note counts double. The
 // cheapest allowed combination wins. So a cassette gets dearer as it drains, and the others take
 // over its work before it's empty.
+import arrays
 import ./notes {
-  Count, Notes, Slot, is_small, max_bundle, no_notes, note_count, pays, pesos, slots, value,
+  Notes, Slot, is_small, max_bundle, no_notes, note_count, pays, pesos, slots, value,
 }
 
-// The price of a whole cassette of large notes. It's large so that shares can be whole numbers.
-const whole_cassette = 1_000_000_000_000
-
-type Price = Int where 0 <= it <= 2 * whole_cassette
-type Prices = [Price; slots]
 pub type Room = Int where 0 <= it <= max_bundle
-
-fn price(slot: Slot, left: Count) -> Price {
-  if left == 0 { return 0 }  // No bundle has such a note, so any price would do.
-  weight = if is_small(slot) { 2 } else { 1 }
-  weight * whole_cassette / left
-}
-
-fn prices_for(stock: Notes) -> Prices {
-  [
-    price(0, stock[0]),
-    price(1, stock[1]),
-    price(2, stock[2]),
-    price(3, stock[3]),
-    price(4, stock[4]),
-    price(5, stock[5]),
-  ]
-}
-
-fn cost(bundle: Notes, prices: Prices) -> Int {
-  bundle[0] * prices[0]
-    + bundle[1] * prices[1]
-    + bundle[2] * prices[2]
-    + bundle[3] * prices[3]
-    + bundle[4] * prices[4]
-    + bundle[5] * prices[5]
-}
 
 // Whether `bundle` is allowed, and no other allowed combination should win over it.
 pub spec fn is_best(bundle: Notes, amount: Int, stock: Notes, room: Int) -> Bool {
@@ -90,23 +60,67 @@ spec fn product(counts: Notes) -> Int {
 pub fn choose(amount: Int, stock: Notes, room: Room) -> Notes? {
   claim if result is some(bundle) { is_best(bundle, amount, stock, room) }
 
-  // If any combination is allowed then there's an answer, and none is cheaper.
-  claim every other: Notes {
-    if pays(other, amount, stock, room) { is_as_cheap(result, other, prices_for(stock)) }
+  // If any combination is allowed then there's an answer.
+  claim if result is none {
+    every other: Notes { not pays(other, amount, stock, room) }
   }
 
   // Every note is a multiple of 10, and the search would be slow to find that out.
   if amount < 0 or amount % 10 != 0 { return none }
-  Search { amount, stock, room, prices: prices_for(stock) }.improve(none, no_notes, slots)
+  search = Search { amount, stock, room, prices: prices_for(stock) }
+  search.improve(none, Priced { notes: no_notes, cost: 0 }, slots)?.notes
+}
+
+type Prices = [i128; slots]
+
+// The price of a whole cassette of large notes. Every count in stock divides it, so that no share
+// has to be rounded. With six full cassettes it's nearly 10^24, which is too large for an Int.
+fn whole_cassette(stock: Notes) -> i128 {
+  claim result == product(stock)
+
+  counts = arrays.map(stock, count => i128(max(count, 1)))
+  counts[0] * counts[1] * counts[2] * counts[3] * counts[4] * counts[5]
+}
+
+fn price(slot: Slot, stock: Notes) -> i128 {
+  claim if stock[slot] > 0 {
+    result == (if slot <= 2 { 2 } else { 1 }) * share(slot, stock)
+  }
+
+  if stock[slot] == 0 { return 0 }  // No bundle has such a note, so any price would do.
+  weight = if is_small(slot) { 2 } else { 1 }
+  proof division_is_unique(product(stock), stock[slot], share(slot, stock), 0)
+  weight * (whole_cassette(stock) / stock[slot])
+}
+
+fn prices_for(stock: Notes) -> Prices {
+  [
+    price(0, stock),
+    price(1, stock),
+    price(2, stock),
+    price(3, stock),
+    price(4, stock),
+    price(5, stock),
+  ]
 }
 
 type Search { amount: Int, stock: Notes, room: Room, prices: Prices }
+  claim @prices == prices_for(@stock)
 
-spec fn is_as_cheap(best: Notes?, other: Notes, prices: Prices) -> Bool {
-  best is some(bundle) and cost(bundle, prices) <= cost(other, prices)
-}
+// The search keeps a running cost, since adding it up at each step would take most of its time.
+type Priced { notes: Notes, cost: i128 }
 
 spec fn Search.allows(self, bundle: Notes) -> Bool { pays(bundle, @amount, @stock, @room) }
+
+spec fn Search.is_valid(self, best: Priced?) -> Bool {
+  if best is some(bundle) {
+    @allows(bundle.notes) and bundle.cost == exact_cost(bundle.notes, @stock)
+  }
+}
+
+spec fn Search.is_no_worse(self, best: Priced?, other: Notes) -> Bool {
+  best is some(bundle) and is_as_good(bundle.notes, other, @stock)
+}
 
 // Whether `bundle` has the same notes as `start` in all but the first `open` slots.
 spec fn completes(bundle: Notes, start: Notes, open: Int) -> Bool {
@@ -115,43 +129,68 @@ spec fn completes(bundle: Notes, start: Notes, open: Int) -> Bool {
   }
 }
 
+proof fn more_notes_cost_more(fewer: Notes, more: Notes, stock: Notes) {
+  claim if every slot in 0..slots { fewer[slot] <= more[slot] } {
+    exact_cost(fewer, stock) <= exact_cost(more, stock)
+  }
+}
+
 // Tries each way to fill the first `open` slots of `start`, and returns the cheapest of those
-// bundles and `best`.
-fn Search.improve(self, best: Notes?, start: Notes, open: Int) -> Notes? {
+// bundles and `best`. Larger notes are tried first, so a tie goes to the bundle that's found first.
+fn Search.improve(self, best: Priced?, start: Priced, open: Int) -> Priced? {
   proved require 0 <= open <= slots
   proved require every slot in 0..slots {
-    start[slot] <= if slot < open { 0 } else { @stock[slot] }
+    start.notes[slot] <= if slot < open { 0 } else { @stock[slot] }
   }
 
-  proved require value(start) <= @amount and note_count(start) <= @room
-  proved require if best is some(bundle) { @allows(bundle) }
-  claim if result is some(bundle) { @allows(bundle) }
-  claim if best is some(bundle) { is_as_cheap(result, bundle, @prices) }
+  proved require value(start.notes) <= @amount and note_count(start.notes) <= @room
+  proved require start.cost == exact_cost(start.notes, @stock) and @is_valid(best)
+
+  // `best` came earlier in that order than anything that's tried here.
+  proved require if best is some(bundle) {
+    largest_first(bundle.notes) > largest_first(start.notes)
+      and not completes(bundle.notes, start.notes, open)
+  }
+
+  claim @is_valid(result)
+  claim result == best or result is some(bundle) and completes(bundle.notes, start.notes, open)
+  claim if best is some(bundle) { @is_no_worse(result, bundle.notes) }
   claim every other: Notes {
-    if @allows(other) and completes(other, start, open) { is_as_cheap(result, other, @prices) }
+    if @allows(other) and completes(other, start.notes, open) { @is_no_worse(result, other) }
   }
 
   decreases open
 
-  if best is some(bundle) and cost(bundle, @prices) <= cost(start, @prices) { return best }
-  owed = @amount - value(start)
+  prove every other: Notes {
+    if completes(other, start.notes, open) { start.cost <= exact_cost(other, @stock) }
+  } by {
+    more_notes_cost_more(start.notes, other, @stock)
+  }
+
+  if best is some(bundle) and bundle.cost <= start.cost { return best }
+  owed = @amount - value(start.notes)
   if owed == 0 { return start }
   if open == 0 { return best }
 
   slot = open - 1
-  room = @room - note_count(start)
+  room = @room - note_count(start.notes)
   if owed > room * pesos[slot] { return best }
 
   var found = best
   for count in reverse 0..min(owed / pesos[slot], min(room, @stock[slot])) + 1 {
+    invariant found == best
+      or found is some(bundle)
+        and completes(bundle.notes, start.notes, open)
+        and bundle.notes[slot] >= count
     invariant every other: Notes {
-      if @allows(other) and completes(other, start, open) and other[slot] >= count {
-        is_as_cheap(found, other, @prices)
+      if @allows(other) and completes(other, start.notes, open) and other[slot] >= count {
+        @is_no_worse(found, other)
       }
     }
 
     var longer = start
-    longer[slot] = count
+    longer.notes[slot] = count
+    longer.cost += count * @prices[slot]
     found = @improve(found, longer, slot)
   }
 
