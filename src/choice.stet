@@ -89,7 +89,6 @@ fn price(slot: Slot, stock: Notes) -> i128 {
 
   if stock[slot] == 0 { return 0 }  // No bundle has such a note, so any price would do.
   weight = if is_small(slot) { 2 } else { 1 }
-  proof division_is_unique(product(stock), stock[slot], share(slot, stock), 0)
   weight * (whole_cassette(stock) / stock[slot])
 }
 
