@@ -4,7 +4,7 @@ Replays a cash machine's journal on two simulated dispensers, and reports differ
 
 | | The old core, in C | The new core, in Stet |
 |-|-|-|
-| Choice of notes | Largest first. It refuses if that leaves a remainder. | The cheapest allowed combination. A note costs the share of its cassette that it takes, and 20s, 50s and 100s count double. |
+| Choice of notes | Largest first. It refuses if that leaves a remainder. | The cheapest allowed combination. A note costs the exact share of its cassette that it takes, and 20s, 50s and 100s count double. A tie goes to the most of the largest note, then of the next. |
 | After a misfeed | It purges the whole stack and starts again, and gives up at the third misfeed. | It keeps the stack and plans the rest again, and only purges a stack that can't be completed. |
 
 An allowed combination has at most 40 notes.
@@ -45,9 +45,9 @@ Nothing is proved about the C. The Stet side keeps books of where every note is,
 - It refuses only if no allowed combination is left in its cassettes. Without a misfeed it rejects no notes.
 - A withdrawal never adds a note to a cassette or takes one from the bin, and an uncollected bundle goes to the bin. A refill puts in just the counts that it names.
 - Every loaded note is in exactly one place.
-- The search finds a combination whenever there is one, and none is cheaper at its prices. The prices themselves are only tested.
+- No allowed combination is cheaper, by exact shares, than the one that it plans, and a tie goes to the most of the largest note, then of the next. Without a misfeed, that's the bundle that it presents. After one, it holds of the plan for what's still owed.
 
-**Checked on every call of the old core:** exact bundles of at most 40 notes, no note returning to a cassette, and no note appearing or vanishing. The old core does refuse requests that it could pay. It's proved that such a refusal is told apart from one where no combination exists.
+**Checked on every call of the old core:** exact bundles of at most 40 notes, no note returning to a cassette, and no note appearing or vanishing. The old core does refuse requests that it could pay. It's proved that such a refusal is told apart from one where no combination exists, and that the combination found for it is the cheapest, with ties broken in the same way.
 
 **Only tested:** the C mechanics and both recoveries, against a model that follows each note; that a withdrawal finishes; that both machines get the same events; reading the journal; the report's text and totals; and that small notes last longer.
 
