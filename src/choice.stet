@@ -3,7 +3,6 @@
 // A note's price is the share of its cassette that it takes, and a small note counts double. The
 // cheapest allowed combination wins. So a cassette gets dearer as it drains, and the others take
 // over its work before it's empty.
-import arrays
 import ./notes {
   Notes, Slot, is_small, max_bundle, no_notes, note_count, pays, pesos, slots, value,
 }
@@ -78,8 +77,8 @@ type Prices = [i128; slots]
 fn whole_cassette(stock: Notes) -> i128 {
   claim result == product(stock)
 
-  counts = arrays.map(stock, count => i128(max(count, 1)))
-  counts[0] * counts[1] * counts[2] * counts[3] * counts[4] * counts[5]
+  i128(max(stock[0], 1)) * max(stock[1], 1) * max(stock[2], 1) * max(stock[3], 1) * max(stock[4], 1)
+    * max(stock[5], 1)
 }
 
 fn price(slot: Slot, stock: Notes) -> i128 {
