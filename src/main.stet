@@ -2,6 +2,8 @@
 //
 // Exits with 1 for a mistake in the journal, 2 for a wrong option or a journal that can't be read,
 // and 3 if output was lost. Differences between the cores are expected, so they exit with 0.
+must terminate
+
 import cli
 import io
 import ./journal { Entry, Journal, Problem }

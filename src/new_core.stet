@@ -44,6 +44,8 @@ pub fn dispense(edit machine: Machine, amount: Amount) -> Bool {
   claim machine.has_only_fed_since(old machine)
 
   loop {
+    // A misfeed uses up a note, and a purge empties the stacker.
+    decreases (note_count(machine.counts.cassettes), note_count(machine.counts.stacker))
     invariant if Machine.pick never returned :misfed(_) { machine.counts == (old machine).counts }
 
     stacked = machine.counts.stacker
@@ -76,6 +78,7 @@ fn stack(edit machine: Machine, plan: Notes) -> Bool {
 
   var left = plan
   while left.find_last_where(count => count > 0) is some(next) {
+    decreases note_count(left)  // Each pick that doesn't end the loop is one less to make.
     invariant every slot in 0..slots {
       left[slot] <= machine.counts.cassettes[slot]
         and machine.counts.stacker[slot] + left[slot]
