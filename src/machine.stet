@@ -2,7 +2,7 @@
 //
 // Nothing can be proved about C, so the claims are about the books. Each move is made in both, and
 // then the C counters have to match the books.
-import ./dispenser { Counts, Feed, Mechanics, Misfeed, Position, Reply }
+import ./dispenser { Counts, Dispenser, Feed, Mechanics, Misfeed, Position, Reply }
 import ./notes { Amount, Count, Notes, Slot, max_bundle, no_notes, note_count, slots, value }
 
 // The count in each cassette that the crew swaps in, or none for a slot that they leave alone.
@@ -78,6 +78,19 @@ pub fn Machine.flaw(edit self, slot: Slot, position: Position, misfeed: Misfeed)
 
 pub fn Machine.pick(edit self, slot: Slot) -> Feed {
   proved require @counts.cassettes[slot] > 0 and note_count(@counts.stacker) < max_bundle
+
+  // A sound note reaches the stacker, and a misfeed takes nothing else to the bin with it.
+  claim every other in 0..slots {
+    before = old @counts
+    stacked = if other == slot and result is :stacked { 1 } else { 0 }
+    misfed = if other == slot and result is :misfed(misfeed) { misfeed.notes } else { 0 }
+    @counts.cassettes[other] == before.cassettes[other] - stacked - misfed
+      and @counts.stacker[other] == before.stacker[other] + stacked
+      and @counts.rejected[other] == before.rejected[other] + misfed
+  }
+
+  // A misfeed is only ever what the mechanics reported.
+  claim Dispenser.pick.calls.size == 1 and Dispenser.pick(_, slot) returned result
 
   feed = @mechanics.pick(slot)
   match feed {

@@ -1,6 +1,5 @@
 import sim
 import tasks
-import ./dispenser { Dispenser }
 
 fn stocked() -> Machine {
   var machine = Machine.new()

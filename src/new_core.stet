@@ -25,6 +25,28 @@ pub fn dispense(edit machine: Machine, amount: Amount) -> Bool {
     machine.counts.rejected == (old machine).counts.rejected
   }
 
+  // Good notes only go to the bin in a purge, of a stack that a misfeed has left with no way to be
+  // completed.
+  claim before Machine.purge(stuck) {
+    stacked = stuck.counts.stacker
+    last Machine.pick returned :misfed(_) and every rest: Notes {
+      not pays(
+        rest,
+        amount - value(stacked),
+        stuck.counts.cassettes,
+        max_bundle - note_count(stacked),
+      )
+    }
+  }
+
+  // So a misfeed costs its own one or two notes, and at worst a stack that was one short.
+  claim newly_rejected(old machine, machine)
+    <= 2 * misfeeds() + (max_bundle - 1) * Machine.purge.calls.size
+  claim if succeeds { Machine.purge.calls.size <= misfeeds() }
+
+  // Notes are only picked for a plan.
+  claim never uses Machine.pick except [stack]
+
   // Every plan is the best one for what's still owed, from what's in the cassettes by then.
   claim before stack(planned, plan) {
     stacked = planned.counts.stacker
@@ -47,6 +69,11 @@ pub fn dispense(edit machine: Machine, amount: Amount) -> Bool {
     // A misfeed uses up a note, and a purge empties the stacker.
     decreases (note_count(machine.counts.cassettes), note_count(machine.counts.stacker))
     invariant if Machine.pick never returned :misfed(_) { machine.counts == (old machine).counts }
+    invariant if machine.counts.stacker != no_notes { last Machine.pick returned :misfed(_) }
+    invariant note_count(machine.counts.stacker) < max_bundle
+    invariant newly_rejected(old machine, machine)
+      <= 2 * misfeeds() + (max_bundle - 1) * Machine.purge.calls.size
+    invariant Machine.purge.calls.size + min(note_count(machine.counts.stacker), 1) <= misfeeds()
 
     stacked = machine.counts.stacker
     room = max_bundle - note_count(stacked)
@@ -63,6 +90,15 @@ pub fn dispense(edit machine: Machine, amount: Amount) -> Bool {
   }
 }
 
+// How many picks have misfed so far.
+spec fn misfeeds() -> Int {
+  Machine.pick.calls.count(call => call.result is some(:misfed(_)))
+}
+
+spec fn newly_rejected(before: Machine, after: Machine) -> Int {
+  note_count(after.counts.rejected) - note_count(before.counts.rejected)
+}
+
 // Adds `plan` to the stacker, or returns false at the first misfeed. Large notes go first, so that
 // a stack that has to be purged seldom has small ones in it.
 fn stack(edit machine: Machine, plan: Notes) -> Bool {
@@ -76,9 +112,25 @@ fn stack(edit machine: Machine, plan: Notes) -> Bool {
     note_count(machine.counts.cassettes) < note_count((old machine).counts.cassettes)
   }
 
+  // It only picks what the plan still lacks, from the largest note down, and stops at a misfeed.
+  claim before Machine.pick(picking, slot) {
+    Machine.pick never returned :misfed(_) and every other in slot..slots {
+      lacking = (old machine).counts.stacker[other] + plan[other] - picking.counts.stacker[other]
+      if other == slot { lacking > 0 } else { lacking == 0 }
+    }
+  }
+
+  claim misfeeds() == if result { 0 } else { 1 }
+  claim if not result {
+    last Machine.pick returned :misfed(_) and note_count(machine.counts.stacker) < max_bundle
+  }
+
+  claim newly_rejected(old machine, machine) <= 2 * misfeeds()
+
   var left = plan
   while left.find_last_where(count => count > 0) is some(next) {
     decreases note_count(left)  // Each pick that doesn't end the loop is one less to make.
+    invariant misfeeds() == 0 and machine.counts.rejected == (old machine).counts.rejected
     invariant every slot in 0..slots {
       left[slot] <= machine.counts.cassettes[slot]
         and machine.counts.stacker[slot] + left[slot]
