@@ -18,6 +18,8 @@ pub spec fn is_best(bundle: Notes, amount: Int, stock: Notes, room: Int) -> Bool
 
 // The cheaper one wins, and an exact tie goes to the most of the largest note, then of the next.
 spec fn is_as_good(one: Notes, other: Notes, stock: Notes) -> Bool {
+  opaque  // Proofs in other modules get lost in the products.
+
   exact_cost(one, stock) <= exact_cost(other, stock)
     and if exact_cost(one, stock) == exact_cost(other, stock) {
       largest_first(one) >= largest_first(other)

@@ -34,9 +34,16 @@ pub spec fn Machine.is_idle(self) -> Bool {
 
 // Whether notes have only moved from the cassettes toward the tray or the bin.
 pub spec fn Machine.has_only_fed_since(self, before: Machine) -> Bool {
-  @loaded == before.loaded and has_only_fed(before.counts, @counts)
+  @loaded == before.loaded
+    and @counts.uncollected == before.counts.uncollected
+    and @counts.paid == before.counts.paid
+    and every slot in 0..slots {
+      @counts.cassettes[slot] <= before.counts.cassettes[slot]
+        and @counts.rejected[slot] >= before.counts.rejected[slot]
+    }
 }
 
+// The test that's run on the old core. The claims don't use it, so that they'd catch a slip in it.
 fn has_only_fed(before: Counts, after: Counts) -> Bool {
   after.uncollected == before.uncollected and after.paid == before.paid and every slot in 0..slots {
     after.cassettes[slot] <= before.cassettes[slot]
@@ -55,6 +62,12 @@ pub fn Machine.refill(edit self, refill: Refill) {
 
   claim @counts == Counts { cassettes: @loaded }
 
+  // Flaws leave with their cassette, so it matters which are swapped even if the counts stay.
+  claim before Dispenser.load(_, slot, count) { refill[slot] == count }
+  claim every slot in 0..slots {
+    if refill[slot] is some(count) { Dispenser.load(_, slot, count) called }
+  }
+
   var cassettes = @counts.cassettes
   for slot in 0..slots {
     count = refill[slot] else continue
@@ -70,7 +83,10 @@ pub fn Machine.refill(edit self, refill: Refill) {
 
 // Makes a note misfeed when it's picked. Neither core can see that coming.
 pub fn Machine.flaw(edit self, slot: Slot, position: Position, misfeed: Misfeed) {
-  claim @counts == old @counts
+  claim @counts == old @counts and @loaded == old @loaded
+
+  // The books know nothing of flaws, so no audit would notice one that went astray.
+  claim Dispenser.flaw.calls.size == 1 and Dispenser.flaw(_, slot, position, misfeed) called
 
   @mechanics.flaw(slot, position, misfeed)
   @audit()
@@ -110,6 +126,11 @@ pub fn Machine.pick(edit self, slot: Slot) -> Feed {
 
 // Drops the whole stack into the bin.
 pub fn Machine.purge(edit self) {
+  claim @counts == Counts { ..old @counts, stacker: no_notes, rejected: @counts.rejected }
+  claim every slot in 0..slots {
+    @counts.rejected[slot] == (old @counts).rejected[slot] + (old @counts).stacker[slot]
+  }
+
   @mechanics.purge()
   move_all(edit @counts.stacker, edit @counts.rejected)
   @audit()
@@ -143,6 +164,9 @@ pub fn Machine.run_old_core(edit self, amount: Amount) -> Reply {
   claim @has_only_fed_since(old self) and @counts.stacker == no_notes
   claim if result is :presented { value(@counts.tray) == amount } else { @counts.tray == no_notes }
   claim note_count(@counts.tray) <= max_bundle
+
+  // The reply is the C core's own, to one request for this amount.
+  claim Dispenser.run_old_core.calls.size == 1 and Dispenser.run_old_core(_, amount) returned result
 
   reply = @mechanics.run_old_core(amount)
   counters = @mechanics.counts()

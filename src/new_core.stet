@@ -58,8 +58,8 @@ pub fn dispense(edit machine: Machine, amount: Amount) -> Bool {
     )
   }
 
-  // Without a misfeed, the first plan is what's presented.
-  claim if result and Machine.pick never returned :misfed(_) {
+  // If nothing is rejected, the first plan is what's presented.
+  claim if result and machine.counts.rejected == (old machine).counts.rejected {
     is_best(machine.counts.tray, amount, (old machine).counts.cassettes, max_bundle)
   }
 
@@ -68,7 +68,9 @@ pub fn dispense(edit machine: Machine, amount: Amount) -> Bool {
   loop {
     // A misfeed uses up a note, and a purge empties the stacker.
     decreases (note_count(machine.counts.cassettes), note_count(machine.counts.stacker))
+    invariant machine.has_only_fed_since(old machine)  // The prover is slow to find this.
     invariant if Machine.pick never returned :misfed(_) { machine.counts == (old machine).counts }
+    invariant machine.counts == (old machine).counts or newly_rejected(old machine, machine) > 0
     invariant if machine.counts.stacker != no_notes { last Machine.pick returned :misfed(_) }
     invariant note_count(machine.counts.stacker) < max_bundle
     invariant newly_rejected(old machine, machine)
@@ -125,7 +127,13 @@ fn stack(edit machine: Machine, plan: Notes) -> Bool {
     last Machine.pick returned :misfed(_) and note_count(machine.counts.stacker) < max_bundle
   }
 
-  claim newly_rejected(old machine, machine) <= 2 * misfeeds()
+  claim if result {
+    newly_rejected(old machine, machine) == 0
+  } else {
+    1 <= newly_rejected(old machine, machine) <= 2
+  }
+
+  claim machine.has_only_fed_since(old machine) and machine.counts.tray == (old machine).counts.tray
 
   var left = plan
   while left.find_last_where(count => count > 0) is some(next) {

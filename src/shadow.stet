@@ -31,6 +31,49 @@ pub fn Service.ran_out(self, slot: Slot) -> Bool {
   @before.cassettes[slot] > 0 and @after.cassettes[slot] == 0
 }
 
+// The rules that bind both cores.
+spec fn Service.is_fair(self, withdrawal: Withdrawal) -> Bool {
+  @has_true_outcome(withdrawal.amount) and @moves_notes_forward(withdrawal.is_collected)
+}
+
+// A bundle is exact, and a refusal is only put down to a lack of notes if that's true.
+spec fn Service.has_true_outcome(self, amount: Int) -> Bool {
+  match @outcome {
+    :presented(bundle) => value(bundle) == amount and note_count(bundle) <= max_bundle
+    :no_combination => every bundle: Notes {
+      not pays(bundle, amount, @after.cassettes, max_bundle)
+    }
+    :overlooked(bundle) => is_best(bundle, amount, @after.cassettes, max_bundle)
+    :gave_up => true
+  }
+}
+
+// Nothing enters a cassette or leaves the bin. The bundle goes to the customer or to the bin, and
+// all else that left a cassette was rejected.
+spec fn Service.moves_notes_forward(self, is_collected: Bool) -> Bool {
+  every slot in 0..slots {
+    shown = if @outcome is :presented(bundle) { bundle[slot] } else { 0 }
+    taken = if is_collected { shown } else { 0 }
+    rejected = @after.rejected[slot] - @before.rejected[slot]
+    rejected >= 0
+      and @after.cassettes[slot] == @before.cassettes[slot] - shown - rejected
+      and @after.paid[slot] == @before.paid[slot] + taken
+      and @after.uncollected[slot] == @before.uncollected[slot] + shown - taken
+  }
+}
+
+// The new core has only one way to refuse. Unless it rejects a note, a customer who could be paid
+// on arrival gets the best bundle.
+spec fn Service.keeps_new_rules(self, amount: Int) -> Bool {
+  has_rejected = @after.rejected != @before.rejected
+  match @outcome {
+    :presented(bundle) => has_rejected or is_best(bundle, amount, @before.cassettes, max_bundle)
+    :no_combination => has_rejected
+      or every bundle: Notes { not pays(bundle, amount, @before.cassettes, max_bundle) }
+    :overlooked(_) | :gave_up => false
+  }
+}
+
 pub data Both<T> { older: T, newer: T }
 
 pub fn Both.of(self, core: Core) -> read T {
@@ -59,16 +102,77 @@ pub fn Shadow.of(self, core: Core) -> read Machine {
 }
 
 pub fn Shadow.refill(edit self, refill: Refill) {
+  // Both machines get the cassettes that it names, keep their others, and have their bins emptied.
+  claim every core: Core {
+    machine = @of(core)
+    machine.counts == Counts { cassettes: machine.loaded } and every slot in 0..slots {
+      machine.loaded[slot] == (refill[slot] else (old self).of(core).counts.cassettes[slot])
+    }
+  }
+
+  claim before Machine.refill(_, given) { given == refill }
+  claim every core: Core {
+    any Machine.refill(machine, _) returned _ { identical(machine, @of(core)) }
+  }
+
   @older.refill(refill)
   @newer.refill(refill)
 }
 
 pub fn Shadow.flaw(edit self, slot: Slot, position: Position, misfeed: Misfeed) {
+  // Each machine gets this flaw and no other, and no note moves.
+  claim Machine.flaw.calls.size == 2
+  claim every core: Core {
+    any Machine.flaw(machine, _, _, _) returned _ { identical(machine, @of(core)) }
+  }
+
+  claim before Machine.flaw(_, in_slot, at, kind) {
+    (in_slot, at, kind) == (slot, position, misfeed)
+  }
+
+  claim every core: Core {
+    @of(core).counts == (old self).of(core).counts
+      and @of(core).loaded == (old self).of(core).loaded
+  }
+
   @older.flaw(slot, position, misfeed)
   @newer.flaw(slot, position, misfeed)
 }
 
 pub fn Shadow.withdraw(edit self, withdrawal: Withdrawal) -> Both<Service> {
+  // Each core is asked once, for this amount, on its own machine.
+  claim Machine.run_old_core.calls.size == 1 and new_core.dispense.calls.size == 1
+  claim before Machine.run_old_core(machine, amount) {
+    identical(machine, old @older) and amount == withdrawal.amount
+  }
+
+  claim before new_core.dispense(machine, amount) {
+    identical(machine, old @newer) and amount == withdrawal.amount
+  }
+
+  claim never uses Machine.pick except [new_core.dispense]
+
+  // Each service is a true account of its own machine, and keeps the rules that bind both cores.
+  claim every core: Core {
+    service = result.of(core)
+    service.before == (old self).of(core).counts
+      and service.after == @of(core).counts
+      and @of(core).loaded == (old self).of(core).loaded
+      and service.is_fair(withdrawal)
+  }
+
+  // The old core's outcome is what the C replied.
+  claim match result.older.outcome {
+    :presented(_) => Machine.run_old_core returned :presented
+    :gave_up => Machine.run_old_core returned :refused(:misfeeds)
+    :no_combination | :overlooked(_) => Machine.run_old_core returned :refused(:lack_of_notes)
+  }
+
+  claim result.newer.keeps_new_rules(withdrawal.amount)
+  claim if Machine.pick never returned :misfed(_) {
+    result.newer.after.rejected == result.newer.before.rejected
+  }
+
   Both {
     older: serve(edit @older, :older, withdrawal),
     newer: serve(edit @newer, :newer, withdrawal),
@@ -80,36 +184,8 @@ fn serve(edit machine: Machine, core: Core, withdrawal: Withdrawal) -> Service {
   claim machine.is_idle()
     and result.before == (old machine).counts
     and result.after == machine.counts
-
-  claim if result.outcome is :presented(bundle) {
-    value(bundle) == withdrawal.amount and note_count(bundle) <= max_bundle
-  }
-
-  // The new core has no other way to refuse, and either core's is only called this if it's true.
-  claim if core is :newer { result.outcome is :presented(_) | :no_combination }
-  claim if result.outcome is :no_combination {
-    every bundle: Notes {
-      not pays(bundle, withdrawal.amount, result.after.cassettes, max_bundle)
-    }
-  }
-
-  claim if result.outcome is :overlooked(bundle) {
-    is_best(bundle, withdrawal.amount, result.after.cassettes, max_bundle)
-  }
-
-  // Nothing enters a cassette or leaves the bin.
-  claim every slot in 0..slots {
-    result.after.cassettes[slot] <= result.before.cassettes[slot]
-      and result.after.rejected[slot] >= result.before.rejected[slot]
-  }
-
-  // The bundle goes to the customer or to the bin, and nothing else does.
-  claim every slot in 0..slots {
-    shown = if result.outcome is :presented(bundle) { bundle[slot] } else { 0 }
-    taken = if withdrawal.is_collected { shown } else { 0 }
-    result.after.paid[slot] == result.before.paid[slot] + taken
-      and result.after.uncollected[slot] == result.before.uncollected[slot] + shown - taken
-  }
+  claim result.is_fair(withdrawal) and machine.loaded == (old machine).loaded
+  claim if core is :newer { result.keeps_new_rules(withdrawal.amount) }
 
   before = machine.counts
   reply: Reply = match core {
@@ -119,6 +195,10 @@ fn serve(edit machine: Machine, core: Core, withdrawal: Withdrawal) -> Service {
     } else {
       :refused(:lack_of_notes)
     }
+  }
+
+  prove if core is :newer and reply is :presented and machine.counts.rejected == before.rejected {
+    is_best(machine.counts.tray, withdrawal.amount, before.cassettes, max_bundle)
   }
 
   outcome: Outcome = match reply {
