@@ -22,6 +22,10 @@ pub type Outcome =
 pub data Service { outcome: Outcome, before: Counts, after: Counts }
 
 pub fn Service.rejected(self) -> Notes {
+  claim every slot in 0..slots {
+    @before.rejected[slot] + result[slot] == @after.rejected[slot]
+  }
+
   var notes = no_notes
   for slot in 0..slots { notes[slot] = @after.rejected[slot] - @before.rejected[slot] }
   notes
