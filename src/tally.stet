@@ -1,7 +1,7 @@
 // Adds up a run, and lays out the tables of cassette counts and totals.
 import unicode
 import ./machine { Machine, Refill }
-import ./notes { Slot, is_small, pesos, slots }
+import ./notes { Notes, Slot, is_small, note_count, pesos, slots }
 import ./shadow { Both, Core, Service, Shadow, bundles_differ }
 
 // One core's totals for the whole run.
@@ -16,7 +16,38 @@ type Score {
   ran_out_at: [Text?; slots] = [none; slots],  // for the cassettes that are in the machine now
 }
 
+// Whether this is `earlier` with one more service counted.
+spec fn Score.has_added(self, earlier: Score, when: Str, service: Service) -> Bool {
+  Service { outcome, before, after } = service
+  @presented == earlier.presented + one_if(outcome is :presented(_))
+    and @no_combination == earlier.no_combination + one_if(outcome is :no_combination)
+    and @overlooked == earlier.overlooked + one_if(outcome is :overlooked(_))
+    and @gave_up == earlier.gave_up + one_if(outcome is :gave_up)
+    and @small_notes_used
+      == earlier.small_notes_used + small_count(before.cassettes) - small_count(after.cassettes)
+    and @notes_rejected
+      == earlier.notes_rejected + note_count(after.rejected) - note_count(before.rejected)
+    and @notes_uncollected
+      == earlier.notes_uncollected + note_count(after.uncollected) - note_count(before.uncollected)
+    and every slot in 0..slots {
+      if before.cassettes[slot] != 0 and after.cassettes[slot] == 0 {
+        @ran_out_at[slot] is some(moment) and moment == when
+      } else {
+        @ran_out_at[slot] == earlier.ran_out_at[slot]
+      }
+    }
+}
+
+spec fn one_if(condition: Bool) -> Int {
+  if condition { 1 } else { 0 }
+}
+
+// The 20s, 50s and 100s.
+spec fn small_count(notes: Notes) -> Int { notes[0] + notes[1] + notes[2] }
+
 fn Score.add(edit self, when: Str, service: Service) {
+  claim @has_added(old self, when, service)
+
   match service.outcome {
     :presented(_) => @presented += 1
     :no_combination => @no_combination += 1
@@ -42,10 +73,45 @@ pub type Tally {
   differing: Int = 0,
   pub readonly has_served_since_refill: Bool = false,
 }
+  // Each core has one outcome counted for every withdrawal.
+  claim every core: Core {
+    score = @scores.of(core)
+    score.presented + score.no_combination + score.overlooked + score.gave_up == @withdrawals
+  }
 
-pub fn Tally.new() -> Tally { Tally { scores: Both { older: Score {}, newer: Score {} } } }
+pub fn Tally.new() -> Tally {
+  claim result.withdrawals == 0 and result.differing == 0 and not result.has_served_since_refill
+  claim every core: Core {
+    score = result.scores.of(core)
+    every count in [
+      score.presented,
+      score.no_combination,
+      score.overlooked,
+      score.gave_up,
+      score.small_notes_used,
+      score.notes_rejected,
+      score.notes_uncollected,
+    ] {
+      count == 0
+    }
+  }
+
+  Tally { scores: Both { older: Score {}, newer: Score {} } }
+}
 
 pub fn Tally.add_withdrawal(edit self, when: Str, served: Both<Service>) {
+  claim every core: Core {
+    @scores.of(core).has_added((old @scores).of(core), when, served.of(core))
+  }
+
+  claim @withdrawals == old @withdrawals + 1 and @has_served_since_refill
+  claim @differing
+    == old @differing + one_if(
+      served.older.outcome is :presented(_)
+        and served.newer.outcome is :presented(_)
+        and served.older.outcome != served.newer.outcome
+    )
+
   @scores.older.add(when, served.older)
   @scores.newer.add(when, served.newer)
   @withdrawals += 1
@@ -54,6 +120,19 @@ pub fn Tally.add_withdrawal(edit self, when: Str, served: Both<Service>) {
 }
 
 pub fn Tally.add_refill(edit self, refill: Refill) {
+  // The totals carry on, and only a cassette that's swapped loses the moment that it ran out.
+  claim every core: Core {
+    score = @scores.of(core)
+    earlier = (old @scores).of(core)
+    score == Score { ..earlier, ran_out_at: score.ran_out_at } and every slot in 0..slots {
+      score.ran_out_at[slot] == if refill[slot] is none { earlier.ran_out_at[slot] } else { none }
+    }
+  }
+
+  claim @withdrawals == old @withdrawals
+    and @differing == old @differing
+    and not @has_served_since_refill
+
   for slot in 0..slots {
     if refill[slot] is none { continue }
     @scores.older.ran_out_at[slot] = none
