@@ -144,10 +144,17 @@ pub fn Tally.add_refill(edit self, refill: Refill) {
 
 // Says where the notes have gone since the last refill.
 pub fn Tally.cassette_table(self, machines: Shadow) -> Text {
+  claim last unicode.format_table returned result
+
+  // It has just the cassettes that were loaded or ran out, and each row is true of its own machine.
+  claim before unicode.format_table(rows, _) { @has_rows_below(slots, rows, machines) }
+
   var rows: List<List<Text>> = [
     ["note", "core", "loaded", "paid", "rejected", "uncollected", "left", "ran out"],
   ]
   for slot in 0..slots {
+    invariant @has_rows_below(slot, rows, machines)
+
     is_in_use = Core.all.any(core => {
       machines.of(core).loaded[slot] > 0 or @scores.of(core).ran_out_at[slot] is not none
     })
@@ -161,6 +168,42 @@ pub fn Tally.cassette_table(self, machines: Shadow) -> Text {
 
   unicode.format_table(rows, [:right, :left, :right, :right, :right, :right, :right, :left])
 }
+
+// Whether `rows` is the headings, and then both cores' rows for each slot in use below `end`.
+spec fn Tally.has_rows_below(self, end: Int, rows: [List<Text>], machines: Shadow) -> Bool {
+  decreases end
+
+  if not (0 < end <= slots) {
+    return rows
+      == [["note", "core", "loaded", "paid", "rejected", "uncollected", "left", "ran out"]]
+  }
+
+  slot = end - 1
+  is_unused = every core: Core {
+    machines.of(core).loaded[slot] == 0 and @scores.of(core).ran_out_at[slot] is none
+  }
+
+  if is_unused { return @has_rows_below(slot, rows, machines) }
+  rows.size >= 2
+    and @has_rows_below(slot, rows[..rows.size - 2], machines)
+    and @is_row_for(rows[rows.size - 2], machines, slot, :older)
+    and @is_row_for(rows[rows.size - 1], machines, slot, :newer)
+}
+
+spec fn Tally.is_row_for(self, row: [Text], machines: Shadow, slot: Slot, core: Core) -> Bool {
+  machine = machines.of(core)
+  row.size == 8
+    and shows(row[0], pesos[slot])
+    and row[1] == (if core is :older { "old" } else { "new" })
+    and shows(row[2], machine.loaded[slot])
+    and shows(row[3], machine.counts.paid[slot])
+    and shows(row[4], machine.counts.rejected[slot])
+    and shows(row[5], machine.counts.uncollected[slot])
+    and shows(row[6], machine.counts.cassettes[slot])
+    and row[7] == (@scores.of(core).ran_out_at[slot] else "-")
+}
+
+spec fn shows(cell: Str, number: Int) -> Bool { cell.bytes == signed_decimal(number) }
 
 fn cassette_row(slot: Slot, core: Core, machine: Machine, score: Score) -> List<Text> {
   counts = machine.counts
@@ -177,6 +220,25 @@ fn cassette_row(slot: Slot, core: Core, machine: Machine, score: Score) -> List<
 }
 
 pub fn Tally.totals(self) -> Text {
+  claim any unicode.format_table(_, _) returned table {
+    result == "Withdrawals: {@withdrawals}, of which {@differing} had differing bundles\n{table}"
+  }
+
+  // Each total is beside its own label, and under its own core.
+  claim before unicode.format_table(rows, _) {
+    rows.size == 8 and rows[0] == ["", "old", "new"] and every core: Core {
+      score = @scores.of(core)
+      column = if core is :older { 1 } else { 2 }
+      is_total(rows[1], "bundles presented", column, score.presented)
+        and is_total(rows[2], "refused, no combination exists", column, score.no_combination)
+        and is_total(rows[3], "refused, though it had the notes", column, score.overlooked)
+        and is_total(rows[4], "refused, too many misfeeds", column, score.gave_up)
+        and is_total(rows[5], "small notes used", column, score.small_notes_used)
+        and is_total(rows[6], "notes rejected", column, score.notes_rejected)
+        and is_total(rows[7], "notes uncollected", column, score.notes_uncollected)
+    }
+  }
+
   Both { older, newer } = @scores
   rows: List<List<Text>> = [
     ["", Core.older.label, Core.newer.label],
@@ -193,3 +255,7 @@ pub fn Tally.totals(self) -> Text {
 }
 
 fn total_row(label: Str, older: Int, newer: Int) -> List<Text> { [label, "{older}", "{newer}"] }
+
+spec fn is_total(row: [Text], label: Str, column: Int, total: Int) -> Bool {
+  row.size == 3 and row[0] == label and row.get(column) is some(cell) and shows(cell, total)
+}
