@@ -142,8 +142,23 @@ pub fn Tally.add_refill(edit self, refill: Refill) {
   @has_served_since_refill = false
 }
 
+// Whether every cassette that has been drained has a time, and none that still has notes does.
+pub spec fn Tally.marks_empty_cassettes(self, machines: Shadow) -> Bool {
+  every core: Core {
+    machine = machines.of(core)
+    every slot in 0..slots {
+      if @scores.of(core).ran_out_at[slot] is none {
+        machine.counts.cassettes[slot] > 0 or machine.loaded[slot] == 0
+      } else {
+        machine.counts.cassettes[slot] == 0
+      }
+    }
+  }
+}
+
 // Says where the notes have gone since the last refill.
 pub fn Tally.cassette_table(self, machines: Shadow) -> Text {
+  proved require @marks_empty_cassettes(machines)
   claim last unicode.format_table returned result
 
   // It has just the cassettes that were loaded or ran out, and each row is true of its own machine.
