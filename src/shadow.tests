@@ -1,4 +1,5 @@
 // Notes are listed as [20s, 50s, 100s, 200s, 500s, 1000s].
+import ./model { Few, Model, Near, sound_notes }
 
 test "the old core overlooks a combination that the new one pays" {
   var shadow = Shadow.new()
@@ -29,78 +30,6 @@ test "both machines get the same flawed notes, and only the old core gives up" {
   expect served.newer.outcome == :presented([0, 0, 1, 0, 1, 0])
   expect served.newer.rejected() == [0, 0, 3, 0, 0, 0]
 }
-
-// The model follows each note by itself. A cassette is a queue of notes, each sound or flawed.
-const faces = [20, 50, 100, 200, 500, 1000]
-
-type Model { queues: List<List<Misfeed?>>, rejected: Notes = [0; 6] }
-
-fn Model.stock(self) -> Notes {
-  var stock: Notes = [0; 6]
-  for slot, queue in @queues { stock[slot] = queue.size }
-  stock
-}
-
-// Picks `plan` from the largest note down, and returns false at a misfeed.
-fn Model.stack(edit self, plan: Notes, edit stacked: Notes) -> Bool {
-  for slot in reverse 0..6 {
-    for _ in 0..plan[slot] {
-      if @queues[slot].remove(0) is some(misfeed) {
-        @rejected[slot] += 1
-        if misfeed is :double and not @queues[slot].is_empty() {
-          _ = @queues[slot].remove(0)
-          @rejected[slot] += 1
-        }
-
-        return false
-      }
-
-      stacked[slot] += 1
-    }
-  }
-
-  true
-}
-
-fn Model.purge(edit self, stacked: Notes) {
-  for slot in 0..6 { @rejected[slot] += stacked[slot] }
-}
-
-fn Model.old_bundle(edit self, amount: Int) -> Notes? {
-  for _ in 0..3 {
-    var plan: Notes = [0; 6], owed = amount, stacked: Notes = [0; 6]
-    for slot in reverse 0..6 {
-      while owed >= faces[slot] and plan[slot] < @queues[slot].size {
-        plan[slot] += 1
-        owed -= faces[slot]
-      }
-    }
-
-    if owed > 0 or plan.sum() > 40 { return none }
-    if @stack(plan, edit stacked) { return stacked }
-    @purge(stacked)
-  }
-
-  none
-}
-
-// This models the recovery. It shares `choose`, which has a model of its own in choice.tests.
-fn Model.new_bundle(edit self, amount: Int) -> Notes? {
-  while choose(amount, @stock(), 40) is not none {
-    var stacked: Notes = [0; 6]
-    while choose(amount - value(stacked), @stock(), 40 - stacked.sum()) is some(plan) {
-      if @stack(plan, edit stacked) { return stacked }
-    }
-
-    @purge(stacked)
-  }
-
-  none
-}
-
-// Few notes and small amounts, so that flaws are met and cassettes run out.
-type Few = Int where 0 <= it <= 15
-type Near = Int where 1 <= it <= 4
 
 type Step =
   | swap(Slot, Few)
@@ -137,5 +66,3 @@ test "both machines agree with a model that follows each note" (load: [Few; 6], 
     }
   }
 }
-
-fn sound_notes(count: Few) -> List<Misfeed?> { List.filled(count, none) }
