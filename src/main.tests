@@ -1,5 +1,9 @@
 // These tests run the real main, and the real C, on a simulated machine.
 import server/scenarios { CommandResult, run_command, start_command }
+import ./dispenser { Misfeed }
+import ./model { Few, Near, faces }
+import ./model_report { ModelReport }
+import ./notes { Count, Slot }
 
 const morning: Str = embed "../examples/morning.txt"
 const morning_summary: Str = embed "../test/morning.summary"
@@ -305,6 +309,70 @@ test "the totals count each kind of refusal" with scenarios {
       refused, though it had the notes    0    0
       refused, too many misfeeds          1    0
       """)
+  })
+}
+
+// `ask_for` requests what some notes add up to, which can usually be paid, and `ask` any amount.
+type Step =
+  | refill(Slot, Few, others: [Few?; 6])
+  | flaw(Slot, Near, Misfeed)
+  | flaw_three(Slot, Misfeed)
+  | ask_for(Slot, Near, Slot, Few, is_collected: Bool)
+  | ask(two_hundreds: Few, tens: Few)
+
+type Steps = List<Step> where it.size <= 59  // Each takes a minute of one hour.
+
+// A journal, and the report that it should give.
+type Case { journal: Text = "", expected: ModelReport }
+
+fn Case.add(edit self, when: Str, step: Step) {
+  match step {
+    :refill(first_slot, first_count, others) => {
+      var counts: [Count?; 6] = [none; 6], line = "{when} refill"
+      for slot in 0..6 {
+        count = (if slot == first_slot { first_count } else { others[slot] }) else continue
+        counts[slot] = count
+        line.add(" {count}x{faces[slot]}")
+      }
+
+      @journal.add("{line}\n")
+      @expected.refill(when, counts)
+    }
+    :flaw(slot, position, misfeed) => {
+      @journal.add("{when} misfeed {faces[slot]} {misfeed.name} at {position}\n")
+      @expected.flaw(slot, position, misfeed)
+    }
+    :flaw_three(slot, misfeed) => for position in 1..=3 {
+      @add(when, :flaw(slot, position, misfeed))
+    }
+    :ask_for(slot, count, other_slot, other_count, is_collected) => {
+      @withdraw(when, count * faces[slot] + other_count * faces[other_slot], is_collected)
+    }
+    :ask(two_hundreds, tens) => @withdraw(when, 200 * two_hundreds + 10 * tens + 20, true)
+  }
+}
+
+fn Case.withdraw(edit self, when: Str, amount: Int, is_collected: Bool) {
+  @journal.add("{when} withdraw {amount}{if is_collected { "" } else { " uncollected" }}\n")
+  @expected.withdraw(when, amount, is_collected)
+}
+
+test "the whole report agrees with a model's" (load: [Few; 6], steps: Steps, is_summary: Bool)
+    with scenarios {
+  var case = Case { expected: ModelReport.new(is_summary) }
+  case.add("2027-01-04 08:00", :refill(0, load[0], [
+    none,
+    load[1],
+    load[2],
+    load[3],
+    load[4],
+    load[5],
+  ]))
+  for minute, step in steps { case.add("2027-01-04 09:{minute.zero_pad(2)}", step) }
+
+  with_tool(() => {
+    ran = run_command(if is_summary { "--summary" } else { "" }, input: case.journal)
+    expect ran == CommandResult { stdout: case.expected.whole() }
   })
 }
 

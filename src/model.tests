@@ -9,7 +9,11 @@ pub type Near = Int where 1 <= it <= 4
 
 pub const faces = [20, 50, 100, 200, 500, 1000]
 
-pub data Model { queues: List<List<Misfeed?>>, rejected: Notes = [0; 6] }
+pub data Model {
+  queues: List<List<Misfeed?>>,
+  rejected: Notes = [0; 6],
+  has_given_up: Bool = false,  // whether the old core's last request ended at its third misfeed
+}
 
 pub fn Model.stock(self) -> Notes {
   var stock: Notes = [0; 6]
@@ -43,6 +47,7 @@ fn Model.purge(edit self, stacked: Notes) {
 }
 
 pub fn Model.old_bundle(edit self, amount: Int) -> Notes? {
+  @has_given_up = false
   for _ in 0..3 {
     var plan: Notes = [0; 6], owed = amount, stacked: Notes = [0; 6]
     for slot in reverse 0..6 {
@@ -57,6 +62,7 @@ pub fn Model.old_bundle(edit self, amount: Int) -> Notes? {
     @purge(stacked)
   }
 
+  @has_given_up = true
   none
 }
 
