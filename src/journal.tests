@@ -27,6 +27,20 @@ test "a time has to be real, and in order" {
   ) fails :out_of_order
 }
 
+test "a time is compared with the event just before it, of any kind" {
+  times = ["2026-12-31 23:59:59", "2027-01-01 00:00", "2027-01-01 00:00:01", "9999-12-31 23:59"]
+  events = ["refill 5x50", "misfeed 50 skew", "withdraw 50"]
+  earlier = each(0..4)
+  later = each(0..4)
+  text = "{times[0]} withdraw 50\n{times[earlier]} {events[each(0..3)]}\n# a comment\n"
+    + "{times[later]} {events[each(0..3)]}"
+  if later < earlier {
+    expect entries_in(text) fails :out_of_order
+  } else {
+    expect entries_in(text).size == 3
+  }
+}
+
 expect event(each("", "deposit 50")) fails :bad_event
 expect event(each("refill", "refill 500")) fails :bad_refill
 expect event(each("refill 10000x50", "refill -1x50", "refill x50")) fails :bad_count

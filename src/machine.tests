@@ -58,6 +58,22 @@ test "the old core refuses when largest-first leaves a remainder, or too many no
   expect machine.counts == Counts { cassettes: machine.loaded }
 }
 
+test "the old core may fill the presenter" {
+  var machine = Machine.new()
+  machine.refill([none, none, none, 99, 9, none])
+  expect machine.run_old_core(10_700) == :presented and machine.counts.tray == [0, 0, 0, 31, 9, 0]
+}
+
+test "a huge amount isn't cut down to one that the old core can pay" {
+  var machine = Machine.new()
+  machine.refill([none, none, none, none, 1, 1])
+  for amount in [(1 << 32) + 1000, (1000 << 32) + 1000, (1 << 62) + 1500] {
+    expect machine.run_old_core(amount) == :refused(:lack_of_notes)
+  }
+
+  expect machine.counts == Counts { cassettes: machine.loaded }
+}
+
 test "the old core purges its whole stack after a misfeed" {
   var machine = stocked()
   machine.flaw(2, 2, :skew)

@@ -12,3 +12,11 @@ code=0
 "$PROGRAM" missing 2> err || code=$?
 test "$code" = 2
 grep -qF 'no such file or folder' err
+
+# A report that can't be written mustn't look like a finished one. Not every system has /dev/full.
+if [ -c /dev/full ]; then
+  code=0
+  "$PROGRAM" journal > /dev/full 2> err || code=$?
+  test "$code" = 3
+  grep -qF 'the report is incomplete' err
+fi
