@@ -28,6 +28,12 @@ pub fn note_count(notes: Notes) -> Int {
   notes[0] + notes[1] + notes[2] + notes[3] + notes[4] + notes[5]
 }
 
+// The code and its claims both use these two, so a slip in one would change both.
+claim every notes: Notes {
+  value(notes) == range_list(0, slots).sum(slot => pesos[slot] * notes[slot])
+    and note_count(notes) == notes.sum()
+}
+
 // Whether `bundle` is an allowed combination: it's exact, has at most `room` notes, and is in
 // stock.
 pub spec fn pays(bundle: Notes, amount: Int, stock: Notes, room: Int) -> Bool {

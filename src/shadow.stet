@@ -81,6 +81,8 @@ spec fn Service.keeps_new_rules(self, amount: Int) -> Bool {
 pub data Both<T> { older: T, newer: T }
 
 pub fn Both.of(self, core: Core) -> read T {
+  claim identical(result, if core is :older { @older } else { @newer })
+
   match core {
     :older => @older
     :newer => @newer
@@ -99,6 +101,8 @@ pub type Shadow { older: Machine, newer: Machine }
 pub fn Shadow.new() -> Shadow { Shadow { older: Machine.new(), newer: Machine.new() } }
 
 pub fn Shadow.of(self, core: Core) -> read Machine {
+  claim identical(result, if core is :older { @older } else { @newer })
+
   match core {
     :older => @older
     :newer => @newer
