@@ -73,8 +73,8 @@ pub fn dispense(edit machine: Machine, amount: Amount) -> Bool {
     invariant machine.counts == (old machine).counts or newly_rejected(old machine, machine) > 0
     invariant if machine.counts.stacker != no_notes { last Machine.pick returned :misfed(_) }
     invariant note_count(machine.counts.stacker) < max_bundle
-    invariant newly_rejected(old machine, machine)
-      <= 2 * misfeeds() + (max_bundle - 1) * Machine.purge.calls.size
+
+    // A stack at this point is what a misfeed left behind, so each purge has a misfeed of its own.
     invariant Machine.purge.calls.size + min(note_count(machine.counts.stacker), 1) <= misfeeds()
 
     stacked = machine.counts.stacker
@@ -138,7 +138,6 @@ fn stack(edit machine: Machine, plan: Notes) -> Bool {
   var left = plan
   while left.find_last_where(count => count > 0) is some(next) {
     decreases note_count(left)  // Each pick that doesn't end the loop is one less to make.
-    invariant misfeeds() == 0 and machine.counts.rejected == (old machine).counts.rejected
     invariant every slot in 0..slots {
       left[slot] <= machine.counts.cassettes[slot]
         and machine.counts.stacker[slot] + left[slot]

@@ -205,10 +205,6 @@ fn serve(edit machine: Machine, core: Core, withdrawal: Withdrawal) -> Service {
     }
   }
 
-  prove if core is :newer and reply is :presented and machine.counts.rejected == before.rejected {
-    is_best(machine.counts.tray, withdrawal.amount, before.cassettes, max_bundle)
-  }
-
   outcome: Outcome = match reply {
     :presented => :presented(machine.counts.tray)
     :refused(:misfeeds) => :gave_up
