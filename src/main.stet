@@ -55,6 +55,12 @@ fn replay(entries: [Entry], is_summary: Bool, print: fn([u8]) fails io.Error) {
         == if is_summary { 0 } else { Shadow.withdraw.calls.size }
   }
 
+  // Neither the machines nor the tally start again, and the tally hears of just the real refills.
+  claim Shadow.new.calls.size == 1 and Tally.new.calls.size == 1
+  claim before Tally.add_refill(_, refill) {
+    entries.get(events_played() - 1)?.event == :refill(refill)
+  }
+
   var machines = Shadow.new(), tally = Tally.new()
   for at, entry in entries {
     invariant events_played() == at and tally.marks_empty_cassettes(machines)
