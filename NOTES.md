@@ -11,6 +11,8 @@ None.
 5. No allowed combination is cheaper, by exact shares, than the one that the new core plans.
 6. Of equally cheap combinations, it plans the one with the most of the largest note, then of the next.
 7. Both cores get the same withdrawals, flawed notes and refills, and the report hides no difference in what they present, no refusal and no cassette running out.
+8. The new core only sends sound, stacked notes to the bin when a misfeed has left no way to complete the stack.
+9. Every withdrawal ends, in a bundle or a refusal.
 
 ## Other rules
 - An allowed combination has at most 40 notes, from what's in the cassettes now.

@@ -42,13 +42,29 @@ Nothing is proved about the C. The Stet side keeps books of where every note is,
 
 **Proved of the new core:**
 - A presented bundle totals exactly the amount requested, in at most 40 notes.
-- It refuses only if no allowed combination is left in its cassettes. Without a misfeed it rejects no notes.
-- A withdrawal never adds a note to a cassette or takes one from the bin, and an uncollected bundle goes to the bin. A refill puts in just the counts that it names.
-- Every loaded note is in exactly one place.
-- No allowed combination is cheaper, by exact shares, than the one that it plans, and a tie goes to the most of the largest note, then of the next. Without a misfeed, that's the bundle that it presents. After one, it holds of the plan for what's still owed.
+- It refuses only if no allowed combination is left in its cassettes.
+- No allowed combination is cheaper, by exact shares, than the one that it plans, and a tie goes to the most of the largest note, then of the next. Without a misfeed it rejects no notes, and a customer who can be paid gets that bundle. After one, this holds of the plan for what's still owed.
+- It only picks the notes that it has planned, largest first, and only purges a stack that a misfeed has left with no way to be completed. A misfeed costs its own one or two notes, and at worst one stack.
+- A withdrawal finishes, provided that each call into the C returns.
 
-**Checked on every call of the old core:** exact bundles of at most 40 notes, no note returning to a cassette, and no note appearing or vanishing. The old core does refuse requests that it could pay. It's proved that such a refusal is told apart from one where no combination exists, and that the combination found for it is the cheapest, with ties broken in the same way.
+**Proved of the replay:**
+- Both machines get each event that was read, once and in order. One is served by the old core and the other by the new, and the old core's outcome is what the C replied.
+- A refill puts in just the counts that it names. A flaw is passed to the C just as it was read, but what the C does with it is only tested.
+- In the books, a withdrawal never adds a note to a cassette or takes one from the bin, an uncollected bundle goes to the bin, and every loaded note is in exactly one place.
+- The old core does refuse requests that it could pay. Such a refusal is told apart from one where no combination exists, and the combination found for it is the cheapest, with ties broken in the same way.
 
-**Only tested:** the C mechanics and both recoveries, against a model that follows each note; that a withdrawal finishes; that both machines get the same events; reading the journal; the report's text and totals; and that small notes last longer.
+**Proved of the report,** up to where its text is handed over for printing:
+- Without `--summary`, a withdrawal is described if, and only if, the bundles differ, a core refused, a note was rejected, the cash was uncollected or a cassette ran out. The whole description is proved, with each core's outcome and its rejected, exhausted and remaining notes.
+- The totals start at zero, and each withdrawal adds its own outcome and notes to them once.
+- A cassette gets the time of the withdrawal that took its last note, and keeps it until it's swapped. No table shows a drained cassette without a time, or a time beside one that has notes.
+- Each cell of a table has the right count, for the right core. The proof stops at the rows that go to the library that lines them up.
+
+**Checked on every call of the old core:** exact bundles of at most 40 notes, no note returning to a cassette, and no note appearing or vanishing. The replay's proofs rest on this check for the old machine.
+
+**Only tested:**
+- The C mechanics and the old core, including that their calls return, against a model that follows each note.
+- Reading the journal, and that the descriptions and tables are printed, in the right places. For these, the whole output is compared with a model's on generated journals.
+- Messages and exit codes, and that no journal makes the program panic.
+- That small notes last longer.
 
 A year of busy days, some 370,000 withdrawals, takes about 20 seconds. With six full cassettes, a hard amount takes a millisecond or more, and each misfeed repeats that search.
