@@ -391,6 +391,15 @@ test "a mistake is reported by its line, with no report" with scenarios {
   })
 }
 
+test "a journal whose lines end in CR isn't taken for one long comment" with scenarios {
+  with_tool(() => {
+    expect run_command("", input: morning.replace("\n", "\r")) == CommandResult {
+      exit_code: 1,
+      stderr: "which-notes: line 1: a line has to end in LF or CR LF\n",
+    }
+  })
+}
+
 test "a missing journal, a wrong option and --help" with scenarios {
   with_tool(() => {
     expect run_command("x")
