@@ -400,6 +400,41 @@ test "a journal whose lines end in CR isn't taken for one long comment" with sce
   })
 }
 
+// All that Unicode counts as the end of a line.
+table LineEnd         | mark: Str {
+  lf                  | "\n"
+  cr_lf               | "\r\n"
+  cr                  | "\r"
+  vertical_tab        | "\u{b}"
+  form_feed           | "\u{c}"
+  next_line           | "\u{85}"
+  line_separator      | "\u{2028}"
+  paragraph_separator | "\u{2029}"
+}
+
+data Line { has_event: Bool, has_comment: Bool, end: LineEnd }
+type Lines = List<Line> where it.size <= 4
+
+test "however its lines end, a journal is refused or has every event counted" (lines: Lines)
+    with scenarios {
+  var journal = ""
+  for line in lines {
+    if line.has_event { journal.add("2027-01-04 09:00 withdraw 50") }
+    if line.has_comment { journal.add(" # señor") }
+    journal.add(line.end.mark)
+  }
+
+  with_tool(() => {
+    ran = run_command("--summary", input: journal)
+    if ran.exit_code == 0 {
+      expect ran.stdout.contains("Withdrawals: {lines.count(line => line.has_event)},")
+    } else {
+      expect ran.exit_code == 1 and ran.stdout == ""
+      expect lines.any(line => line.end is not :lf and line.end is not :cr_lf)
+    }
+  })
+}
+
 test "a missing journal, a wrong option and --help" with scenarios {
   with_tool(() => {
     expect run_command("x")
