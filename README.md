@@ -27,7 +27,7 @@ Both machines' cassette counts are printed before each refill and at the end, fo
 On the busy days above, the old core runs out of 100s every evening, and the new one never runs out of a small note. The gain depends on the load. If the machine is simply short of money, both run out at about the same time, and the new core can be a few withdrawals earlier.
 
 ## The journal
-Each line is a date, a time and an event, in order of time. `#` starts a comment. The machines start empty.
+Each line is a date, a time and an event, in order of time, and ends in LF or CR LF. `#` starts a comment. The machines start empty.
 
 | Event | Meaning |
 |-|-|

@@ -16,6 +16,7 @@ pub data Entry { when: Text, event: Event }
 
 pub table Problem | message: LogLine {
   not_utf8        | "the line isn't UTF-8"
+  bad_line_end    | "a line has to end in LF or CR LF"
   bad_time        | "expected a date and a time, such as 2027-01-04 09:15"
   out_of_order    | "the time is earlier than the last event's"
   bad_event       | "expected refill, misfeed or withdraw"
@@ -36,6 +37,8 @@ pub fn Journal.new() -> Journal { Journal { entries: [], latest: none } }
 pub fn Journal.add_line(edit self, line: [u8]) {
   (before_comment, _) = line.cut('#')
   text = before_comment.utf8() else fail Problem.not_utf8
+  if has_line_break(line.trim()) { fail Problem.bad_line_end }
+
   words = text.words().list()
   if words.is_empty() { return }
 
@@ -52,6 +55,12 @@ pub fn Journal.add_line(edit self, line: [u8]) {
 
   @entries.push(Entry { when: "{date} {clock}", event })
   @latest = moment
+}
+
+// Lines are only split at LF, but an editor may start a new one at any of these. A comment would
+// then run on over events that seem to have lines of their own.
+fn has_line_break(line: [u8]) -> Bool {
+  ["\r", "\u{b}", "\u{c}", "\u{85}", "\u{2028}", "\u{2029}"].any(mark => line.contains(mark))
 }
 
 fn parse_moment(date: Str, clock: Str) -> Moment? {

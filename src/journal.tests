@@ -19,6 +19,11 @@ test "comments and blank lines are skipped, and events may share a time" {
   expect entries_in(text).map(entry => entry.when) == ["2027-01-04 09:15", "2027-01-04 09:15:00"]
 }
 
+test "a stray CR or a page break at either end of a line hides nothing, so it's allowed" {
+  stray = each("\r", "\u{c}")
+  expect entries_in("{stray}2027-01-04 09:15 withdraw 50 # paid{stray}\r\n").size == 1
+}
+
 test "a time has to be real, and in order" {
   expect entries_in(each("withdraw", "withdraw 50", "2027-02-29 09:15 withdraw 50")) fails :bad_time
   expect entries_in("2027-01-04 24:00 withdraw 50") fails :bad_time
