@@ -46,6 +46,12 @@ test "a time is compared with the event just before it, of any kind" {
   }
 }
 
+test "a time can't go backward by less than a millisecond" {
+  expect entries_in(
+    "2027-01-04 09:15:00.0009 withdraw 50\n2027-01-04 09:15:00.0001 refill 5x50"
+  ) fails :out_of_order
+}
+
 expect event(each("", "deposit 50")) fails :bad_event
 expect event(each("refill", "refill 500")) fails :bad_refill
 expect event(each("refill 10000x50", "refill -1x50", "refill x50")) fails :bad_count
