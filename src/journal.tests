@@ -52,6 +52,32 @@ test "a time can't go backward by less than a millisecond" {
   ) fails :out_of_order
 }
 
+// The digits of a time's seconds, and then of its fraction. Few values, so that times often tie.
+type Digit = Int where 0 <= it <= 2
+type Digits = List<Digit> where it.size <= 7
+
+// Writes a time in the minute 09:15, and gives its distance from the start of that in picoseconds.
+fn time_with(digits: [Digit]) -> (Text, Int) {
+  var text = "2027-01-04 09:15", picoseconds = 0
+  for place, digit in digits {
+    text.add("{if place == 0 { ":" } else if place == 2 { "." } else { "" }}{digit}")
+    picoseconds += digit * 10.pow(13 - place)
+  }
+
+  (if digits.size == 1 { text + "0" } else { text }, picoseconds)
+}
+
+test "times are ordered by every digit that's written" (same: Digits, one: Digits, other: Digits) {
+  (first, first_at) = time_with(same + one)
+  (second, second_at) = time_with(same + other)
+  text = "{first} withdraw 50\n{second} withdraw 50"
+  if second_at < first_at {
+    expect entries_in(text) fails :out_of_order
+  } else {
+    expect entries_in(text).map(entry => entry.when) == [first, second]
+  }
+}
+
 expect event(each("", "deposit 50")) fails :bad_event
 expect event(each("refill", "refill 500")) fails :bad_refill
 expect event(each("refill 10000x50", "refill -1x50", "refill x50")) fails :bad_count
