@@ -31,6 +31,6 @@ None.
 - After a refill, "loaded" for a cassette that stayed is what it still held, which may differ between the machines.
 - A refill with no withdrawal since the last one prints no table.
 - "Small notes used" counts all that left the cassettes, including rejected and uncollected ones.
-- Times have no zone, may have seconds, and are printed as they were written. A time that goes backward is a mistake, even when the clocks change.
+- Times have no zone, may have seconds and a fraction of any length, and are printed as they were written. A time that goes backward is a mistake, even when the clocks change.
 - Any other line break than LF or CR LF, such as a lone CR, is a mistake inside a line, even in a comment, since it could hide an event.
 - A mistake anywhere in the journal means that no report is printed.

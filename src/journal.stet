@@ -30,7 +30,13 @@ pub table Problem | message: LogLine {
   bad_amount      | "an amount is a whole number of pesos, from 1 to 9223372036854775807"
 }
 
-pub type Journal { pub readonly entries: List<Entry>, latest: Moment? }
+// A time as it's compared. Parsing a Moment drops what's below a millisecond, so this also has the
+// digits of the second's fraction, without the zeros at their end.
+type Stamp { moment: Moment, fraction: Text }
+
+Stamp is Ordered
+
+pub type Journal { pub readonly entries: List<Entry>, latest: Stamp? }
 
 pub fn Journal.new() -> Journal { Journal { entries: [], latest: none } }
 
@@ -43,8 +49,8 @@ pub fn Journal.add_line(edit self, line: [u8]) {
   if words.is_empty() { return }
 
   [date, clock, ..] = words else fail Problem.bad_time
-  moment = parse_moment(date, clock) else fail Problem.bad_time
-  if @latest is some(latest) and moment < latest { fail Problem.out_of_order }
+  stamp = parse_stamp(date, clock) else fail Problem.bad_time
+  if @latest is some(latest) and stamp < latest { fail Problem.out_of_order }
 
   event = match words.get(2) else "" {
     "refill" => parse_refill(words[3..])
@@ -54,7 +60,7 @@ pub fn Journal.add_line(edit self, line: [u8]) {
   }
 
   @entries.push(Entry { when: "{date} {clock}", event })
-  @latest = moment
+  @latest = stamp
 }
 
 // Lines are only split at LF, but an editor may start a new one at any of these. A comment would
@@ -63,9 +69,11 @@ fn has_line_break(line: [u8]) -> Bool {
   ["\r", "\u{b}", "\u{c}", "\u{85}", "\u{2028}", "\u{2029}"].any(mark => line.contains(mark))
 }
 
-fn parse_moment(date: Str, clock: Str) -> Moment? {
+fn parse_stamp(date: Str, clock: Str) -> Stamp? {
   day = try time.Date.parse(date)
-  day.at(try time.TimeOfDay.parse(clock))
+  moment = day.at(try time.TimeOfDay.parse(clock))
+  (_, fraction) = clock.cut('.')
+  Stamp { moment, fraction: (fraction else "").trim_end_chars("0") }
 }
 
 fn parse_refill(words: [Str]) -> Event {
