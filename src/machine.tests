@@ -45,6 +45,48 @@ test "mechanics that put purged notes back in the cassette are caught" {
   }) fails tasks.StopReport { reason: :panic, .. }
 }
 
+type Move = refill | flaw | pick | purge | present | collect | retract
+type Place = cassettes | stacker | tray | rejected | uncollected | paid
+
+fn Machine.make(edit self, move: Move) {
+  match move {
+    :refill => @refill([5, none, none, none, none, none])
+    :flaw => @flaw(2, 1, :skew)
+    :pick => _ = @pick(2)
+    :purge => @purge()
+    :present => @present()
+    :collect => @collect()
+    :retract => @retract()
+  }
+}
+
+fn with_extra_note(take counts: Counts, place: Place) -> Counts {
+  match place {
+    :cassettes => counts.cassettes[2] += 1
+    :stacker => counts.stacker[2] += 1
+    :tray => counts.tray[2] += 1
+    :rejected => counts.rejected[2] += 1
+    :uncollected => counts.uncollected[2] += 1
+    :paid => counts.paid[2] += 1
+  }
+
+  counts
+}
+
+test "mechanics that miscount one note are caught, after any move and in any place" {
+  move = each(Move.all)
+  place = each(Place.all)
+  var sound = stocked()
+  sound.make(move)
+
+  sim.allow_panics(1)
+  expect tasks.isolated(() => {
+    var machine = stocked()
+    Dispenser.counts.answer_next(with_extra_note(sound.counts, place))
+    machine.make(move)
+  }) fails tasks.StopReport { reason: :panic, .. }
+}
+
 test "the old core takes the largest notes first" {
   var machine = stocked()
   expect machine.run_old_core(1700) == :presented
