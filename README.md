@@ -22,9 +22,14 @@ It prints each withdrawal that had differing bundles, a refusal, a misfeed, unco
       old  presented 1x500 1x200 1x100; ran out of 100s; left 3x500 19x200 1x50
       new  presented 4x200; left 8x500 10x200 3x100 1x50
 
-Both machines' cassette counts are printed before each refill and at the end, followed by totals. `--summary` prints only those. It exits with 0 whether or not the cores differ, 1 for a mistake in the journal, 2 for a wrong option or an unreadable file, and 3 if output was lost.
+Both machines' cassette counts are printed before each refill and at the end, followed by totals. `--summary` prints only those. It exits with 0 whether or not the cores differ, 1 for a mistake in the journal, 2 for a wrong option or an unreadable file, 3 if output was lost, 101 after a panic and 141 if the reader closed the pipe.
 
-On the busy days above, the old core runs out of 100s every evening, and the new one never runs out of a small note. The gain depends on the load. If the machine is simply short of money, both run out at about the same time, and the new core can be a few withdrawals earlier.
+On the busy days above, the old core runs out of 100s every evening, and the new one never runs out of a small note. That depends on the load, and **on others the new core does worse**. It spends a well-stocked small note even where large ones would do, so it can run out hours earlier and refuse more customers. This is the first busy day, with two other loads:
+
+| Load | 50s run out, old / new | 100s run out, old / new | Refusals, old / new |
+|-|-|-|-|
+| `2000x50 2000x100 1000x200 1000x500`, too little money for the day | 21:55 / 19:33 | 18:08 / 19:27 | 184 / 212 |
+| `300x50 100x100 500x200 2500x500`, enough money | 17:09 / 16:00 | 10:29 / 16:00 | 132 / 258 |
 
 ## The journal
 Each line is a date, a time and an event, in order of time, and ends in LF or CR LF. `#` starts a comment. The machines start empty.
@@ -42,13 +47,13 @@ Nothing is proved about the C. The Stet side keeps books of where every note is,
 
 **Proved of the new core:**
 - A presented bundle totals exactly the amount requested, in at most 40 notes.
-- It refuses only if no allowed combination is left in its cassettes.
+- It refuses only if no allowed combination is left in its cassettes. That's judged after any misfeeds and purges, so there may have been one when the customer arrived.
 - No allowed combination is cheaper, by exact shares, than the one that it plans, and a tie goes to the most of the largest note, then of the next. Without a misfeed it rejects no notes, and a customer who can be paid gets that bundle. After one, this holds of the plan for what's still owed.
 - It only picks the notes that it has planned, largest first, and only purges a stack that a misfeed has left with no way to be completed. A misfeed costs its own one or two notes, and at worst one stack.
 - A withdrawal finishes, provided that each call into the C returns.
 
 **Proved of the replay:**
-- Both machines get each event that was read, once and in order. One is served by the old core and the other by the new, and the old core's outcome is what the C replied.
+- Both machines get each event that the replay is given, once and in order. One is served by the old core and the other by the new, and the old core's outcome is what the C replied.
 - A refill puts in just the counts that it names. A flaw is passed to the C just as it was read, but what the C does with it is only tested.
 - In the books, a withdrawal never adds a note to a cassette or takes one from the bin, an uncollected bundle goes to the bin, and every loaded note is in exactly one place.
 - The old core does refuse requests that it could pay. Such a refusal is told apart from one where no combination exists, and the combination found for it is the cheapest, with ties broken in the same way.
@@ -63,8 +68,9 @@ Nothing is proved about the C. The Stet side keeps books of where every note is,
 
 **Only tested:**
 - The C mechanics and the old core, including that their calls return, against a model that follows each note.
-- Reading the journal, and that the descriptions and tables are printed, in the right places. For these, the whole output is compared with a model's on generated journals.
+- Reading the journal and giving all of it to the replay, and that the descriptions and tables are printed, in the right places. For these, the whole output is compared with a model's on generated journals.
+- That the C counters are compared with the books after each move.
 - Messages and exit codes, and that no journal makes the program panic.
-- That small notes last longer.
+- That small notes last longer, and only with the busy days' own load.
 
 A year of busy days, some 370,000 withdrawals, takes about 20 seconds. With six full cassettes, a hard amount takes a millisecond or more, and each misfeed repeats that search.
