@@ -1,7 +1,10 @@
 # Notes
 
 ## Open questions about the spec
-None.
+1. **Is the cost rule still wanted where it makes small notes run out sooner?** The program follows it exactly, and on some loads the new core then runs out of a small note hours before the old one, and refuses more customers. README.md has two such loads. The alternative is to hold back a reserve of small notes for amounts that need them, which would change rule 5.
+2. **May the new core refuse a customer whom the old one pays, after one misfeed?** With `3x50 1x100` and a skew on the third 50, a request for 150 gets 1x100 1x50 from the old core. The new one plans 3x50, which is cheaper, then bins all three and says that no combination exists. The alternative is to prefer a plan that can survive a misfeed, which would also change rule 5.
+3. **Should both machines meet the same number of misfeeds?** A flaw's position counts from each machine's own next note, and a second flaw for a note replaces the first. So if one core picks no 100 between two lines of `misfeed 100 skew`, it meets one misfeed where the other meets two. That flatters the core that spares the note, in "notes rejected" and "small notes used". The alternative is to move the second flaw to the next sound note.
+4. **Should a last line with no line end be a mistake?** It's read like any other, since people write journals by hand. So if a journal is cut short within `withdraw 1000`, it may be replayed as `withdraw 100` with no warning.
 
 ## Rules that must always hold
 1. The bundle that I'm handed totals exactly what I asked for.
@@ -24,7 +27,7 @@ None.
 - Rule 2 is judged when the refusal is made. A request that could be paid at first is refused if misfeeds then use up the notes, and what was stacked goes to the bin.
 - Both cores pick the largest notes first.
 - An amount that no notes can make, such as 105, is a refusal and not a mistake in the journal.
-- A flaw belongs to a note, so each machine meets it when its own core gets that far. It leaves with its cassette. A position past the last note does nothing, and a second flaw for a note replaces the first.
+- A flaw's position counts from each machine's own next note, which is what rule 7 means by the same flawed notes. The flaw then stays with that note, so each machine meets it when its own core gets that far. It leaves with its cassette. A position past the last note does nothing, and a second flaw for a note replaces the first.
 - A double on a cassette's last note rejects just that note.
 - The bin never fills up.
 - A cassette runs out at the withdrawal that takes its last note, even to the bin. The tables keep that moment until it's swapped. Loading an empty cassette isn't running out.
