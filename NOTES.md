@@ -37,7 +37,7 @@
 - Any other line break than LF or CR LF, such as a lone CR, is a mistake inside a line, even in a comment, since it could hide an event.
 - The last line needs no line end.
 - A mistake anywhere in the journal means that no report or advice is printed.
-- An item of `--load` is spelled as in a refill. The list has at least one, with commas between them and no spaces.
+- An item of `--load` is spelled as in a refill. The list has at least one, with commas between them and no spaces. A second `--load` adds to the list.
 - A malformed list, or options that don't go together, are reported before the journal is read. A mistake in the journal is reported before a listed note that it never loads, and before there being nothing to advise on.
 - Advice is worked out on each core alone, with its own load, so rule 7's same refills are those of a report.
 - A refusal in rule 10 is for want of fuller cassettes if more notes in the loaded ones would have avoided it. An advised load may still have others: an amount that the loaded notes can't make in 40, and the old core's needless refusals and third misfeeds.

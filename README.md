@@ -31,6 +31,11 @@ On the busy days above, the old core runs out of 100s every evening, and the new
 | `2000x50 2000x100 1000x200 1000x500`, too little money for the day | 21:55 / 19:33 | 18:08 / 19:27 | 184 / 212 |
 | `300x50 100x100 500x200 2500x500`, enough money | 17:09 / 16:00 | 10:29 / 16:00 | 132 / 258 |
 
+## Trying a load
+    tmp/main --load 200x50,300x100 examples/morning.txt
+
+This prints the usual report or summary, as if every refill that loads 50s or 100s had said those counts. Each refill still swaps only the cassettes that it names, a count of 0 in the journal stays 0, and unlisted notes keep their counts. The list is in any order, with counts from 0 to 9999 and each note at most once. It exits with 2 for a malformed list, or a listed note that the journal never loads above 0.
+
 ## The journal
 Each line is a date, a time and an event, in order of time, and ends in LF or CR LF. `#` starts a comment. The machines start empty.
 

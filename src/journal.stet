@@ -40,6 +40,8 @@ pub type Journal { pub readonly entries: List<Entry>, latest: Stamp? }
 
 pub fn Journal.new() -> Journal { Journal { entries: [], latest: none } }
 
+pub fn Journal.into_entries(take self) -> List<Entry> { @entries }
+
 pub fn Journal.add_line(edit self, line: [u8]) {
   (before_comment, _) = line.cut('#')
   text = before_comment.utf8() else fail Problem.not_utf8
@@ -52,8 +54,8 @@ pub fn Journal.add_line(edit self, line: [u8]) {
   stamp = parse_stamp(date, clock) else fail Problem.bad_time
   if @latest is some(latest) and stamp < latest { fail Problem.out_of_order }
 
-  event = match words.get(2) else "" {
-    "refill" => parse_refill(words[3..])
+  event: Event = match words.get(2) else "" {
+    "refill" => :refill(parse_cassettes(words[3..]))
     "misfeed" => parse_misfeed(words[3..])
     "withdraw" => parse_withdrawal(words[3..])
     else => fail Problem.bad_event
@@ -76,7 +78,8 @@ fn parse_stamp(date: Str, clock: Str) -> Stamp? {
   Stamp { moment, fraction: (fraction else "").trim_end_chars("0") }
 }
 
-fn parse_refill(words: [Str]) -> Event {
+// Reads words such as 2000x500, in any order.
+pub fn parse_cassettes(words: [Str]) -> Refill {
   if words.is_empty() { fail Problem.bad_refill }
 
   var refill: Refill = [none; slots]
@@ -88,7 +91,7 @@ fn parse_refill(words: [Str]) -> Event {
     refill[slot] = Count.of(number) else fail Problem.bad_count
   }
 
-  :refill(refill)
+  refill
 }
 
 fn parse_misfeed(words: [Str]) -> Event {

@@ -1,4 +1,4 @@
-// which-notes [--summary] [JOURNAL]
+// which-notes [--summary] [--load LIST] [JOURNAL]
 //
 // Exits with 1 for a mistake in the journal, 2 for a wrong option or a journal that can't be read,
 // and 3 if output was lost. Differences between the cores are expected, so they exit with 0.
@@ -7,6 +7,8 @@ must terminate
 import cli
 import io
 import ./journal { Entry, Journal, Problem }
+import ./loads { Load }
+import ./notes { pesos }
 import ./report
 import ./shadow { Shadow }
 import ./tally { Tally }
@@ -16,9 +18,10 @@ import ./tally { Tally }
 data Options {
   journal: cli.File?,  // the events, one to a line. Without it, standard input is read
   summary: Bool,       // print only the cassette counts and the totals
+  load: List<Text>,    // replay as if the refills had said these counts, such as 200x50,300x100
 }
 
-Options is cli.Cli { journal as "JOURNAL" }
+Options is cli.Cli { journal as "JOURNAL", load as "--load LIST" }
 
 fn replay(entries: [Entry], is_summary: Bool, print: fn([u8]) fails io.Error) {
   // The machines get every entry once, in order, and nothing else.
@@ -97,6 +100,12 @@ spec fn events_played() -> Int {
 
 fn main() -> u8 {
   options = cli.read<Options>("which-notes") catch e { return cli.report(e) }
+  var load: Load? = none
+  if not options.load.is_empty() {
+    load = loads.parse(options.load.join(",")) catch problem {
+      return io.report(2, "which-notes: --load: {problem.message}")
+    }
+  }
 
   // All of it is read first, so that a mistake can't leave half a report.
   var events = Journal.new(), line_number = 0
@@ -110,7 +119,16 @@ fn main() -> u8 {
     }
   }
 
-  io.with_stdout(print => replay(events.entries, options.summary, print)) catch e {
+  var entries = events.into_entries()
+  if load is some(counts) {
+    if loads.first_never_loaded(counts, entries) is some(slot) {
+      return io.report(2, "which-notes: --load: the journal never loads {pesos[slot]}s")
+    }
+
+    loads.edit_refills(edit entries, counts)
+  }
+
+  io.with_stdout(print => replay(entries, options.summary, print)) catch e {
     return io.report(3, "which-notes: the report is incomplete: {e}")
   }
 

@@ -323,14 +323,21 @@ type Step =
 type Steps = List<Step> where it.size <= 59  // Each takes a minute of one hour.
 
 // A journal, and the report that it should give.
-type Case { journal: Text = "", expected: ModelReport }
+type Case {
+  journal: Text = "",
+  expected: ModelReport,
+  load: [Few?; 6] = [none; 6],  // counts to write in place of those above 0
+  is_ever_loaded: [Bool; 6] = [false; 6],
+}
 
 fn Case.add(edit self, when: Str, step: Step) {
   match step {
     :refill(first_slot, first_count, others) => {
       var counts: [Count?; 6] = [none; 6], line = "{when} refill"
       for slot in 0..6 {
-        count = (if slot == first_slot { first_count } else { others[slot] }) else continue
+        drawn = (if slot == first_slot { first_count } else { others[slot] }) else continue
+        count = if drawn == 0 { 0 } else { @load[slot] else drawn }
+        if count > 0 { @is_ever_loaded[slot] = true }
         counts[slot] = count
         line.add(" {count}x{faces[slot]}")
       }
@@ -373,6 +380,42 @@ test "the whole report agrees with a model's" (load: [Few; 6], steps: Steps, is_
   with_tool(() => {
     ran = run_command(if is_summary { "--summary" } else { "" }, input: case.journal)
     expect ran == CommandResult { stdout: case.expected.whole() }
+  })
+}
+
+test "a load gives the report of a journal that's edited by hand" (
+  first: [Few; 6],
+  steps: Steps,
+  slot: Slot,
+  count: Few,
+  others: [Few?; 6],
+  is_summary: Bool,
+) with scenarios {
+  var load = others
+  load[slot] = count
+  var written = Case { expected: ModelReport.new(is_summary) }
+  var by_hand = Case { expected: ModelReport.new(is_summary), load }
+  opening: Step = :refill(0, first[0], [none, first[1], first[2], first[3], first[4], first[5]])
+  for minute, step in [opening] + steps {
+    written.add("2027-01-04 09:{minute.zero_pad(2)}", step)
+    by_hand.add("2027-01-04 09:{minute.zero_pad(2)}", step)
+  }
+
+  var items = List<Text>(), is_any_unloaded = false
+  for listed in [3, 0, 5, 1, 4, 2] {
+    items.push("{load[listed] else continue}x{faces[listed]}")
+    if not written.is_ever_loaded[listed] { is_any_unloaded = true }
+  }
+
+  with_tool(() => {
+    summary = if is_summary { " --summary" } else { "" }
+    ran = run_command("--load {items.join(",")}{summary}", input: written.journal)
+    if is_any_unloaded {
+      expect ran.exit_code == 2 and ran.stdout == ""
+    } else {
+      expect ran == CommandResult { stdout: by_hand.expected.whole() }
+      expect ran == run_command(summary.trim(), input: by_hand.journal)
+    }
   })
 }
 
@@ -450,4 +493,92 @@ test "a reader that goes away ends the tool with 141" with scenarios {
     process.close_output()
     expect process.wait_for_exit(1m) == 141
   })
+}
+
+// Checks all that the tool prints for a journal on its standard input.
+fn expect_output(args: Str, journal: Str, expected: Str) {
+  with_tool(() => {
+    expect run_command(args, input: journal) == CommandResult { stdout: "{expected}\n" }
+  })
+}
+
+fn expect_failure(args: Str, journal: Str, exit_code: u8, message: Str) {
+  with_tool(() => {
+    expect run_command(args, input: journal)
+      == CommandResult { exit_code, stderr: "which-notes: {message}\n" }
+  })
+}
+
+test "a load replaces the counts that it lists, but not a 0" with scenarios {
+  expect_output(
+    each("--load 3x100,2x50", "--load 2x50 --load 3x100"),
+    """
+      2027-01-04 08:00 refill 5x50 1x100 10x500
+      2027-01-04 08:30 misfeed 100 skew at 2
+      2027-01-04 09:00 withdraw 700
+      2027-01-05 08:00 refill 0x50 9x100
+      2027-01-05 09:00 withdraw 650
+      """,
+    """
+      2027-01-04 09:00 withdraw 700: bundles differ
+        old  presented 1x500 1x100 2x50; rejected 1x500 2x100; ran out of 100s; ran out of 50s; left 8x500
+        new  presented 1x500 2x100; rejected 1x100; ran out of 100s; left 9x500 2x50
+
+      Before the refill at 2027-01-05 08:00
+      note  core  loaded  paid  rejected  uncollected  left  ran out
+        50  old        2     2         0            0     0  2027-01-04 09:00
+        50  new        2     0         0            0     2  -
+       100  old        3     1         2            0     0  2027-01-04 09:00
+       100  new        3     2         1            0     0  2027-01-04 09:00
+       500  old       10     1         1            0     8  -
+       500  new       10     1         0            0     9  -
+
+      2027-01-05 09:00 withdraw 650
+        old  refused, no combination exists; left 8x500 3x100
+        new  refused, no combination exists; left 9x500 3x100
+
+      At the end
+      note  core  loaded  paid  rejected  uncollected  left  ran out
+       100  old        3     0         0            0     3  -
+       100  new        3     0         0            0     3  -
+       500  old        8     0         0            0     8  -
+       500  new        9     0         0            0     9  -
+
+      Withdrawals: 2, of which 1 had differing bundles
+                                        old  new
+      bundles presented                   1    1
+      refused, no combination exists      1    1
+      refused, though it had the notes    0    0
+      refused, too many misfeeds          0    0
+      small notes used                    5    3
+      notes rejected                      3    1
+      notes uncollected                   0    0
+      """,
+  )
+}
+
+const only_100s: Str = "2027-01-04 08:00 refill 0x20 10x100\n2027-01-04 09:00 withdraw 100\n"
+
+test "a load can't list a note that the journal never loads" with scenarios {
+  (args, note) = each(("--summary --load 50x20", 20), ("--load 5x100,0x500", 500))
+  expect_failure(args, only_100s, 2, "--load: the journal never loads {note}s")
+}
+
+test "a malformed load is reported before the journal is read" with scenarios {
+  (list, message) = each(
+    ("", "expected cassettes as COUNTxNOTE, such as 2000x500"),
+    ("10000x100", "a cassette holds 0 to 9999 notes"),
+    ("5x30", "a note is 20, 50, 100, 200, 500 or 1000 pesos"),
+    ("5x100,6x100", "there's only one cassette for each note"),
+  )
+  expect_failure("--load={list}", each(only_100s, "nonsense"), 2, "--load: {message}")
+}
+
+test "a mistake exits with 1, even in a journal that loads nothing" with scenarios {
+  expect_failure(
+    "--load 5x100",
+    "2027-01-04 09:00 withdraw 50\n2027-01-04 09:01 deposit 50",
+    1,
+    "line 2: expected refill, misfeed or withdraw",
+  )
 }
