@@ -18,6 +18,9 @@ pub type Amount = Int where it >= 1
 pub type Notes = [Count; slots]
 pub const no_notes: Notes = [0; slots]
 
+// Whether each slot is one of those meant.
+pub type SlotSet = [Bool; slots]
+
 pub fn is_small(slot: Slot) -> Bool { pesos[slot] <= 100 }
 
 pub fn value(notes: Notes) -> Int {

@@ -187,7 +187,7 @@ pub fn Shadow.withdraw(edit self, withdrawal: Withdrawal) -> Both<Service> {
   }
 }
 
-fn serve(edit machine: Machine, core: Core, withdrawal: Withdrawal) -> Service {
+pub fn serve(edit machine: Machine, core: Core, withdrawal: Withdrawal) -> Service {
   proved require machine.is_idle()
   claim machine.is_idle()
     and result.before == (old machine).counts
