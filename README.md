@@ -36,6 +36,26 @@ On the busy days above, the old core runs out of 100s every evening, and the new
 
 This prints the usual report or summary, as if every refill that loads 50s or 100s had said those counts. Each refill still swaps only the cassettes that it names, a count of 0 in the journal stays 0, and unlisted notes keep their counts. The list is in any order, with counts from 0 to 9999 and each note at most once. It exits with 2 for a malformed list, or a listed note that the journal never loads above 0.
 
+## Advice
+    awk -v days=7 -f examples/busy_days.awk | tmp/main --advise
+
+This prints only a standing load for each core that would have lasted through the whole journal. It covers each note that the journal ever loads above 0, and you can paste it after `--load`.
+
+    old  no load found: 1000s fall below 40 at 2027-01-04 13:29
+    new  load 100x20,200x500,9900x1000: 10002000 pesos, 3 refused
+      20s unused
+      500s lowest 160 at 2027-01-04 13:29
+      1000s lowest 50 at 2027-01-04 13:29
+
+A load lasts if no withdrawal leaves one of that core's cassettes with fewer than 40 notes, which is one full bundle. A cassette that isn't loaded yet, or whose latest refill said 0, doesn't count. The advice **needn't be the smallest load that lasts**. It's the one that these steps reach, in straps of 100:
+
+1. Begin with 100 of each note.
+2. Replay the journal from its start. If the load lasts, that's the advice.
+3. Otherwise stop at the first withdrawal that leaves any cassette below 40, and add 100 to each that it leaves so, unless it's at 9900. If those are all at 9900, add 100 to every other note that isn't. Go back to step 2.
+4. If every note is at 9900, no load is found. That names the smallest note that this withdrawal left below 40.
+
+"Refused" counts that core's refusals of every kind, under that load. "Lowest" is the fewest notes left by a withdrawal that took from that cassette, at the first time that was reached. "Unused" means that none took from it, even to the bin. It exits with 0 whether or not a load is found, and with 2 if the journal loads nothing, or beside `--load` or `--summary`.
+
 ## The journal
 Each line is a date, a time and an event, in order of time, and ends in LF or CR LF. `#` starts a comment. The machines start empty.
 

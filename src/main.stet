@@ -1,4 +1,5 @@
 // which-notes [--summary] [--load LIST] [JOURNAL]
+// which-notes --advise [JOURNAL]
 //
 // Exits with 1 for a mistake in the journal, 2 for a wrong option or a journal that can't be read,
 // and 3 if output was lost. Differences between the cores are expected, so they exit with 0.
@@ -6,6 +7,7 @@ must terminate
 
 import cli
 import io
+import ./advice
 import ./journal { Entry, Journal, Problem }
 import ./loads { Load }
 import ./notes { pesos }
@@ -19,7 +21,10 @@ data Options {
   journal: cli.File?,  // the events, one to a line. Without it, standard input is read
   summary: Bool,       // print only the cassette counts and the totals
   load: List<Text>,    // replay as if the refills had said these counts, such as 200x50,300x100
+  advise: Bool,        // print only a load for each core that would have lasted
 }
+  where not advise or (load.is_empty() and not summary),
+    "--advise can't go with --load or --summary"
 
 Options is cli.Cli { journal as "JOURNAL", load as "--load LIST" }
 
@@ -98,6 +103,18 @@ spec fn events_played() -> Int {
   Shadow.refill.calls.size + Shadow.flaw.calls.size + Shadow.withdraw.calls.size
 }
 
+fn print_advice(entries: [Entry]) -> u8 {
+  first = advice.first_load(entries)
+    else return io.report(2, "which-notes: --advise: the journal loads no notes")
+  older = advice.advise(:older, first, entries).describe(:older)
+  newer = advice.advise(:newer, first, entries).describe(:newer)
+  io.with_stdout(print => print(older + newer)) catch e {
+    return io.report(3, "which-notes: the advice is incomplete: {e}")
+  }
+
+  0
+}
+
 fn main() -> u8 {
   options = cli.read<Options>("which-notes") catch e { return cli.report(e) }
   var load: Load? = none
@@ -120,6 +137,7 @@ fn main() -> u8 {
   }
 
   var entries = events.into_entries()
+  if options.advise { return print_advice(entries) }
   if load is some(counts) {
     if loads.first_never_loaded(counts, entries) is some(slot) {
       return io.report(2, "which-notes: --load: the journal never loads {pesos[slot]}s")

@@ -576,9 +576,115 @@ test "a malformed load is reported before the journal is read" with scenarios {
 
 test "a mistake exits with 1, even in a journal that loads nothing" with scenarios {
   expect_failure(
-    "--load 5x100",
+    each("--load 5x100", "--advise"),
     "2027-01-04 09:00 withdraw 50\n2027-01-04 09:01 deposit 50",
     1,
     "line 2: expected refill, misfeed or withdraw",
   )
+}
+
+test "advice leaves exactly 40 notes, and names a note that's unused" with scenarios {
+  expect_output(
+    "--advise",
+    """
+      2027-01-04 08:00 refill 7x20 5000x1000
+      2027-01-04 09:00 withdraw 40000
+      2027-01-04 10:00 withdraw 20000
+      2027-01-05 08:00 refill 30x1000
+      2027-01-05 09:00 withdraw 30000
+      2027-01-05 10:00 withdraw 30000
+      """,
+    """
+      old  load 100x20,100x1000: 102000 pesos, 0 refused
+        20s unused
+        1000s lowest 40 at 2027-01-04 10:00
+      new  load 100x20,100x1000: 102000 pesos, 0 refused
+        20s unused
+        1000s lowest 40 at 2027-01-04 10:00
+      """,
+  )
+}
+
+test "advice allows for each core's own rejected and uncollected notes" with scenarios {
+  expect_output(
+    "--advise",
+    """
+      2027-01-04 08:00 refill 10x100
+      2027-01-04 09:00 withdraw 4000 uncollected
+      2027-01-04 09:30 misfeed 100 skew at 5
+      2027-01-04 10:00 withdraw 1900
+      2027-01-04 11:00 withdraw 105
+      """,
+    """
+      old  load 200x100: 20000 pesos, 1 refused
+        100s lowest 136 at 2027-01-04 10:00
+      new  load 100x100: 10000 pesos, 1 refused
+        100s lowest 40 at 2027-01-04 10:00
+      """,
+  )
+}
+
+test "advice follows partial refills, and ignores a cassette that's left empty" with scenarios {
+  expect_output(
+    "--advise",
+    """
+      2027-01-04 08:00 refill 10x50 10x500
+      2027-01-04 09:00 withdraw 450
+      2027-01-04 09:10 withdraw 16000
+      2027-01-05 08:00 refill 10x500
+      2027-01-05 09:00 withdraw 450
+      2027-01-05 09:10 withdraw 15450
+      2027-01-05 09:20 withdraw 450
+      2027-01-05 09:25 withdraw 450
+      2027-01-05 09:30 withdraw 450
+      2027-01-05 09:40 withdraw 15450
+      2027-01-06 08:00 refill 0x50 10x500
+      2027-01-06 09:00 withdraw 550
+      2027-01-06 09:10 withdraw 500
+      """,
+    """
+      old  load 200x50,100x500: 60000 pesos, 1 refused
+        50s lowest 137 at 2027-01-05 09:40
+        500s lowest 40 at 2027-01-05 09:40
+      new  load 200x50,100x500: 60000 pesos, 1 refused
+        50s lowest 137 at 2027-01-05 09:40
+        500s lowest 40 at 2027-01-05 09:40
+      """,
+  )
+}
+
+test "advice counts each core's own refusals" with scenarios {
+  expect_output(
+    "--advise",
+    """
+      2027-01-04 08:00 refill 50x200 50x500
+      2027-01-04 08:01 withdraw 600
+      2027-01-04 08:02 withdraw 5000
+      2027-01-04 08:03 withdraw 5000
+      2027-01-04 08:04 withdraw 5000
+      2027-01-04 08:05 withdraw 5000
+      2027-01-04 08:06 withdraw 5000
+      2027-01-04 08:07 withdraw 5000
+      2027-01-04 08:08 withdraw 5000
+      2027-01-04 08:09 withdraw 800
+      """,
+    """
+      old  load 100x200,200x500: 120000 pesos, 2 refused
+        200s unused
+        500s lowest 130 at 2027-01-04 08:08
+      new  load 100x200,200x500: 120000 pesos, 0 refused
+        200s lowest 93 at 2027-01-04 08:09
+        500s lowest 130 at 2027-01-04 08:08
+      """,
+  )
+}
+
+test "there's no advice for a journal that loads nothing" with scenarios {
+  journal = each("", "2027-01-04 08:00 refill 0x20\n2027-01-04 09:00 withdraw 100")
+  expect_failure("--advise", journal, 2, "--advise: the journal loads no notes")
+}
+
+test "--advise goes with neither --load nor --summary" with scenarios {
+  args = each("--advise --load 50x100", "--summary --advise")
+  expect_failure(args, only_100s, 2, "--advise can't go with --load or --summary (see --help)")
 }

@@ -19,4 +19,9 @@ if [ -c /dev/full ]; then
   "$PROGRAM" journal > /dev/full 2> err || code=$?
   test "$code" = 3
   grep -qF 'the report is incomplete' err
+
+  code=0
+  "$PROGRAM" --advise journal > /dev/full 2> err || code=$?
+  test "$code" = 3
+  grep -qF 'the advice is incomplete' err
 fi

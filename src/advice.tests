@@ -1,0 +1,20 @@
+// Notes are listed as [20s, 50s, 100s, 200s, 500s, 1000s].
+
+const large_notes: SlotSet = [false, false, false, false, true, true]
+
+test "a strap is added to each cassette that fell short, unless it's full" {
+  expect next_load([100, none, none, none, 100, 9800], large_notes)
+    == [100, none, none, none, 200, 9900]
+  expect next_load([100, none, none, none, 100, 9900], large_notes)
+    == [100, none, none, none, 200, 9900]
+}
+
+test "if all that fell short are full, a strap is added to every other note with room" {
+  expect next_load([100, none, 9900, 9800, 9900, 9900], large_notes)
+    == [200, none, 9900, 9900, 9900, 9900]
+}
+
+expect next_load([9900, none, none, none, 9900, 9900], large_notes) is none
+
+expect describe_shortfall(Shortfall { when: "2027-01-04 13:29", is_short: large_notes })
+  == "no load found: 500s fall below 40 at 2027-01-04 13:29\n"

@@ -1,0 +1,35 @@
+#!/bin/sh
+# Asks the built program for advice where cassettes reach 9900, which takes a hundred replays or
+# more. That's too slow on the simulated machine of src/main.tests.
+set -eu
+
+# Prints $1 withdrawals of $2 pesos, a minute apart from 08:01 on the day $3.
+withdrawals() {
+  awk -v count="$1" -v amount="$2" -v day="$3" 'BEGIN {
+    for (n = 1; n <= count; n++) printf "%s %02d:%02d withdraw %d\n", day, 8 + n / 60, n % 60, amount
+  }'
+}
+
+# Once the 1000s are at 9900, more 500s help the new core, but not the old one.
+{
+  echo '2027-01-04 08:00 refill 2000x500 2000x1000'
+  withdrawals 329 30000 2027-01-04
+} | "$PROGRAM" --advise > out
+cmp - out <<END
+old  no load found: 1000s fall below 40 at 2027-01-04 13:29
+new  load 200x500,9900x1000: 10000000 pesos, 0 refused
+  500s lowest 160 at 2027-01-04 13:29
+  1000s lowest 50 at 2027-01-04 13:29
+END
+
+# The last replay ends at its first shortfall, so the 20s of the next day aren't named.
+{
+  echo '2027-01-04 08:00 refill 1x1000'
+  withdrawals 250 40000 2027-01-04
+  echo '2027-01-05 08:00 refill 1x20'
+  withdrawals 250 800 2027-01-05
+} | "$PROGRAM" --advise > out
+cmp - out <<END
+old  no load found: 1000s fall below 40 at 2027-01-04 12:07
+new  no load found: 1000s fall below 40 at 2027-01-04 12:07
+END
