@@ -2,6 +2,7 @@
 import server/scenarios { CommandResult, run_command, start_command }
 import ./dispenser { Misfeed }
 import ./model { Few, Near, faces }
+import ./model_advice { Happening, model_advice, time_of }
 import ./model_report { ModelReport }
 import ./notes { Count, Slot }
 
@@ -687,4 +688,112 @@ test "there's no advice for a journal that loads nothing" with scenarios {
 test "--advise goes with neither --load nor --summary" with scenarios {
   args = each("--advise --load 50x100", "--summary --advise")
   expect_failure(args, only_100s, 2, "--advise can't go with --load or --summary (see --help)")
+}
+
+// Large bundles, so that a few withdrawals use up a strap, and flaws on either side of its end.
+type Bundle = Int where 15 <= it <= 41
+type Depth = Int where 1 <= it <= 120
+
+type HeavyStep =
+  | refill(Slot, has_notes: Bool, others: [Bool?; 6])
+  | flaw(Slot, Depth, Misfeed, in_a_row: Near)
+  | ask(Slot, Bundle, tens: Few?, is_collected: Bool, times: Near)
+
+type HeavySteps = List<HeavyStep> where it.size <= 10
+
+fn happenings_in(first: Slot, others: [Bool?; 6], steps: [HeavyStep]) -> List<Happening> {
+  var happenings = List<Happening>()
+  opening: HeavyStep = :refill(first, true, others)
+  for step in [opening] + steps {
+    match step {
+      :refill(slot, has_notes, rest) => {
+        var refill = rest
+        refill[slot] = has_notes
+        happenings.push(:refill(refill))
+      }
+      :flaw(slot, depth, misfeed, in_a_row) => for behind in 0..in_a_row {
+        happenings.push(:flaw(slot, depth + behind, misfeed))
+      }
+      :ask(slot, count, tens, is_collected, times) => for _ in 0..times {
+        happenings.push(:ask(count * faces[slot] + 10 * (tens else 0), is_collected))
+      }
+    }
+  }
+
+  happenings
+}
+
+fn journal_of(happenings: [Happening]) -> Text {
+  var journal = ""
+  for minute, happening in happenings {
+    journal.add(time_of(minute))
+    match happening {
+      :refill(has_notes) => {
+        journal.add(" refill")
+        for slot in 0..6 {
+          count = if has_notes[slot] else continue { minute + 1 } else { 0 }
+          journal.add(" {count}x{faces[slot]}")
+        }
+      }
+      :flaw(slot, position, misfeed) => {
+        journal.add(" misfeed {faces[slot]} {misfeed.name} at {position}")
+      }
+      :ask(amount, is_collected) => {
+        journal.add(" withdraw {amount}{if is_collected { "" } else { " uncollected" }}")
+      }
+    }
+
+    journal.add("\n")
+  }
+
+  journal
+}
+
+test "the advice agrees with a model's" (first: Slot, others: [Bool?; 6], steps: HeavySteps)
+    with scenarios {
+  happenings = happenings_in(first, others, steps)
+  with_tool(() => {
+    expect run_command("--advise", input: journal_of(happenings))
+      == CommandResult { stdout: model_advice("old", happenings) + model_advice("new", happenings) }
+  })
+}
+
+// One core's refusals for lack of notes, in a summary.
+fn refusals_for_notes(summary: Str, core: Str) -> List<Text> {
+  var counts = List<Text>()
+  for line in summary.lines() {
+    if not line.starts_with("refused") or line.contains("misfeeds") { continue }
+    words = line.words().list()
+    counts.push(words[words.size - if core == "old" { 2 } else { 1 }])
+  }
+
+  counts
+}
+
+test "an advised load that's pasted after --load lasts, and full cassettes would pay nobody else" (
+  first: Slot,
+  others: [Bool?; 6],
+  steps: HeavySteps,
+  is_old: Bool,
+) with scenarios {
+  journal = journal_of(happenings_in(first, others, steps))
+  core = if is_old { "old" } else { "new" }
+  with_tool(() => {
+    advised = run_command("--advise", input: journal).stdout
+    list = (advised.cut_text("{core}  load ").1 else panic("no load was found")).cut(':').0
+    ran = run_command("--summary --load {list}", input: journal)
+    expect ran.exit_code == 0
+
+    // A cassette is at its lowest before a refill or at the end, which is when it's in a table.
+    for line in ran.stdout.lines() {
+      [_, label, loaded, _, _, _, left, ran_out, ..] = line.words().list() else continue
+      if label != core { continue }
+      expect ran_out == "-" and (loaded == "0" or left.to_int() is some(count) and count >= 40)
+    }
+
+    full = list.split(',').map(item => "9999x{item.cut('x').1 else ""}").join(",")
+    with_full = run_command("--summary --load {full}", input: journal).stdout
+    expect refusals_for_notes(ran.stdout, core).size == 2
+    expect refusals_for_notes(ran.stdout, core) == refusals_for_notes(with_full, core)
+  })
 }

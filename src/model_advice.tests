@@ -1,0 +1,70 @@
+// The advice that a journal should get, worked out from README.md's steps on a model machine. Each
+// replay notes every withdrawal, and the advice is read from those notes afterward.
+import ./dispenser { Misfeed }
+import ./model { Model, faces, sound_notes }
+import ./notes { Notes, Slot }
+
+// In a refill, a count is only ever 0 or not, since the load takes its place.
+pub type Happening = refill([Bool?; 6]) | flaw(Slot, Int, Misfeed) | ask(Int, is_collected: Bool)
+
+pub fn time_of(minute: Int) -> Text { "2027-01-04 09:{minute.zero_pad(2)}" }
+
+data Visit { when: Text, before: Notes, after: Notes, is_refused: Bool, short: List<Slot> }
+
+fn visits(core: Str, load: Notes, happenings: [Happening]) -> List<Visit> {
+  var model = Model { queues: List.filled(6, []) }, said = no_load, seen = List<Visit>()
+  for minute, happening in happenings {
+    match happening {
+      :refill(has_notes) => for slot in 0..6 {
+        said[slot] = if has_notes[slot] else continue { load[slot] } else { 0 }
+        model.queues[slot] = sound_notes(said[slot])
+      }
+      :flaw(slot, position, misfeed) => if position <= model.queues[slot].size {
+        model.queues[slot][position - 1] = misfeed
+      }
+      :ask(amount, _) => {
+        before = model.stock()
+        bundle = if core == "old" { model.old_bundle(amount) } else { model.new_bundle(amount) }
+        after = model.stock()
+        short = every_slot.filter(slot => said[slot] != 0 and after[slot] < 40)
+        seen.push(Visit { when: time_of(minute), before, after, is_refused: bundle is none, short })
+      }
+    }
+  }
+
+  seen
+}
+
+const no_load: Notes = [0; 6]
+const every_slot: List<Slot> = [0, 1, 2, 3, 4, 5]
+
+// An hour's journal can't use up 9900 notes, so test/advice.sh has the cases that do.
+pub fn model_advice(core: Str, happenings: [Happening]) -> Text {
+  covered = every_slot.filter(slot => {
+    happenings.any(happening => happening is :refill(has_notes) and has_notes[slot] == true)
+  })
+
+  var load = no_load
+  for slot in covered { load[slot] = 100 }
+  var seen = visits(core, load, happenings)
+  while seen.first_where(visit => not visit.short.is_empty()) is some(visit) {
+    for slot in visit.short { load[slot] += 100 }
+    seen = visits(core, load, happenings)
+  }
+
+  list = covered.map(slot => "{load[slot]}x{faces[slot]}").join(",")
+  pesos = covered.sum(slot => load[slot] * faces[slot])
+  refused = seen.count(visit => visit.is_refused)
+  var text = "{core}  load {list}: {pesos} pesos, {refused} refused\n"
+  for slot in covered {
+    takers = seen.filter(visit => visit.after[slot] < visit.before[slot])
+    if takers.is_empty() {
+      text.add("  {faces[slot]}s unused\n")
+    } else {
+      lowest = takers.sorted_by(visit => visit.after[slot])[0]
+      text.add("  {faces[slot]}s lowest {lowest.after[slot]} at {lowest.when}\n")
+    }
+  }
+
+  text
+}
