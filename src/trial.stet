@@ -2,7 +2,7 @@
 import ./journal { Entry }
 import ./loads { Load, edited }
 import ./machine { Machine }
-import ./notes { Count, Notes, SlotSet, max_bundle, slots }
+import ./notes { Count, SlotSet, max_bundle, slots }
 import ./shadow { Core, Service, serve }
 
 // A cassette that still has a full bundle can do its part of any withdrawal.
@@ -20,20 +20,13 @@ pub data Shortfall { when: Text, is_short: SlotSet }
 // It stops at the first shortfall, since nothing after that could make the load last.
 pub fn try_load(core: Core, load: Load, entries: [Entry]) -> Trial {
   var machine = Machine.new(), usage = Usage {}
-  var is_stocked: SlotSet = [false; slots]  // whether the latest refill of a slot put notes in it
   for entry in entries {
     match entry.event {
-      :refill(written) => {
-        refill = edited(written, load)
-        machine.refill(refill)
-        for slot in 0..slots {
-          if refill[slot] is some(count) { is_stocked[slot] = count > 0 }
-        }
-      }
+      :refill(refill) => machine.refill(edited(refill, load))
       :misfeed(slot, position, misfeed) => machine.flaw(slot, position, misfeed)
       :withdraw(withdrawal) => {
         service = serve(edit machine, core, withdrawal)
-        is_short = short_cassettes(service.after.cassettes, is_stocked)
+        is_short = short_cassettes(service)
         if is_short.has(true) { return :fell_short(Shortfall { when: entry.when, is_short }) }
         usage.add(entry.when, service)
       }
@@ -43,10 +36,12 @@ pub fn try_load(core: Core, load: Load, entries: [Entry]) -> Trial {
   :lasted(usage)
 }
 
-fn short_cassettes(left: Notes, is_stocked: SlotSet) -> SlotSet {
-  var is_short = is_stocked
+// A trial ends before any cassette can be found drained. So one that's empty when a customer
+// arrives isn't loaded yet, or its latest refill said 0, and it doesn't count.
+fn short_cassettes(service: Service) -> SlotSet {
+  var is_short = [false; slots]
   for slot in 0..slots {
-    if left[slot] >= reserve { is_short[slot] = false }
+    is_short[slot] = service.before.cassettes[slot] > 0 and service.after.cassettes[slot] < reserve
   }
 
   is_short
