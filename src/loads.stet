@@ -11,11 +11,18 @@ pub fn parse(list: Str) -> Load { parse_cassettes(list.split(',').list()) }
 
 // Whether any refill has a count above 0 for this note.
 pub fn is_ever_loaded(slot: Slot, entries: [Entry]) -> Bool {
+  claim result == has_notes_for(slot, entries)
+
   entries.any(entry => entry.event is :refill(refill) and refill[slot] is some(count) and count > 0)
 }
 
 // The smallest listed note that `load` could make no difference to.
 pub fn first_never_loaded(load: Load, entries: [Entry]) -> Slot? {
+  claim if result is some(slot) { load[slot] is not none and not has_notes_for(slot, entries) }
+  claim if result is none {
+    every slot in 0..slots { load[slot] is none or has_notes_for(slot, entries) }
+  }
+
   for slot in 0..slots {
     if load[slot] is not none and not is_ever_loaded(slot, entries) { return slot }
   }
@@ -25,6 +32,8 @@ pub fn first_never_loaded(load: Load, entries: [Entry]) -> Slot? {
 
 // What a refill says under `load`. It names the same cassettes, and an empty one stays empty.
 pub fn edited(refill: Refill, load: Load) -> Refill {
+  claim is_edit_of(result, refill, load)
+
   var counts = refill
   for slot in 0..slots {
     if refill[slot] is some(count) and count > 0 { counts[slot] = load[slot] else count }
@@ -34,7 +43,34 @@ pub fn edited(refill: Refill, load: Load) -> Refill {
 }
 
 pub fn edit_refills(edit entries: [Entry], load: Load) {
+  // Every entry keeps its place and its time, and only a refill's counts change.
+  claim entries.size == (old entries).size and every at in 0..entries.size {
+    written = (old entries)[at]
+    entries[at].when == written.when
+      and if written.event is :refill(refill) {
+        entries[at].event is :refill(given) and is_edit_of(given, refill, load)
+      } else {
+        entries[at].event == written.event
+      }
+  }
+
   for edit entry in entries {
     if entry.event is :refill(refill) { entry.event = :refill(edited(refill, load)) }
+  }
+}
+
+// The rest is what the claims hold the code to.
+
+pub spec fn has_notes_for(slot: Slot, entries: [Entry]) -> Bool {
+  any entry in entries {
+    entry.event is :refill(refill) and (refill[slot] else 0) != 0
+  }
+}
+
+// Whether `given` is what the operator would make of `written` by hand.
+pub spec fn is_edit_of(given: Refill, written: Refill, load: Load) -> Bool {
+  every slot in 0..slots {
+    is_kept = written[slot] is none or written[slot] == 0 or load[slot] is none
+    given[slot] == if is_kept { written[slot] } else { load[slot] }
   }
 }
