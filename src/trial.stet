@@ -1,8 +1,8 @@
 // Replays a journal on one core alone, to see whether a load lasts.
 import ./journal { Entry }
-import ./loads { Load, edited }
+import ./loads { Load, edited, is_edit_of }
 import ./machine { Machine }
-import ./notes { Count, SlotSet, max_bundle, slots }
+import ./notes { Count, Notes, Slot, SlotSet, max_bundle, note_count, slots, value }
 import ./shadow { Core, Service, serve }
 
 // A cassette that still has a full bundle can do its part of any withdrawal.
@@ -19,8 +19,45 @@ pub data Shortfall { when: Text, is_short: SlotSet }
 
 // It stops at the first shortfall, since nothing after that could make the load last.
 pub fn try_load(core: Core, load: Load, entries: [Entry]) -> Trial {
+  // One machine gets each entry once, in order, with its refills edited as `--load` edits them.
+  claim Machine.new.calls.size == 1
+  claim before Machine.refill(_, given) {
+    entries.get(events_played())?.event is some(:refill(written))
+      and is_edit_of(given, written, load)
+  }
+
+  claim before Machine.flaw(_, slot, position, misfeed) {
+    entries.get(events_played())?.event == :misfeed(slot, position, misfeed)
+  }
+
+  claim before serve(_, by_core, withdrawal) {
+    by_core == core and entries.get(events_played())?.event == :withdraw(withdrawal)
+  }
+
+  // A load only lasts if no withdrawal in the whole journal left a cassette short.
+  claim if result is :lasted(_) { events_played() == entries.size and has_lasted_so_far() }
+
+  // Otherwise the shortfall is a true account of the first one that did.
+  claim before serve(_, _, _) { has_lasted_so_far() }
+  claim if result is :fell_short(shortfall) {
+    last serve returned service
+      and entries.get(events_played() - 1) is some(entry)
+      and shortfall.when == entry.when
+      and shortfall.is_short.has(true)
+      and every slot in 0..slots { shortfall.is_short[slot] == leaves_short(service, slot) }
+  }
+
+  // Under a load that lasts, the new core only refuses what fuller cassettes couldn't pay either.
+  claim if result is :lasted(_) and core is :newer {
+    every serve(_, _, withdrawal) returned service {
+      pays_if_any_load_could(service, withdrawal.amount)
+    }
+  }
+
   var machine = Machine.new(), usage = Usage {}
-  for entry in entries {
+  for at, entry in entries {
+    invariant events_played() == at and has_lasted_so_far()
+
     match entry.event {
       :refill(refill) => machine.refill(edited(refill, load))
       :misfeed(slot, position, misfeed) => machine.flaw(slot, position, misfeed)
@@ -54,5 +91,31 @@ fn Usage.add(edit self, when: Str, service: Service) {
     if count == service.before.cassettes[slot] { continue }
     if @lowest[slot] is some(earlier) and earlier.count <= count { continue }
     @lowest[slot] = LowPoint { count, when }
+  }
+}
+
+// The rest is what the claims hold the code to.
+
+// How many events the machine has been given so far.
+spec fn events_played() -> Int {
+  Machine.refill.calls.size + Machine.flaw.calls.size + serve.calls.size
+}
+
+spec fn has_lasted_so_far() -> Bool {
+  every serve(_, _, _) returned service {
+    every slot in 0..slots { not leaves_short(service, slot) }
+  }
+}
+
+spec fn leaves_short(service: Service, slot: Slot) -> Bool {
+  service.before.cassettes[slot] != 0 and service.after.cassettes[slot] <= 39
+}
+
+// Whether the customer was paid, unless no 40 notes of the loaded kinds make the amount.
+spec fn pays_if_any_load_could(service: Service, amount: Int) -> Bool {
+  service.outcome is :presented(_) or every bundle: Notes {
+    value(bundle) != amount
+      or note_count(bundle) > 40
+      or any slot in 0..slots { bundle[slot] > 0 and service.before.cassettes[slot] == 0 }
   }
 }
