@@ -54,9 +54,17 @@ pub fn try_load(core: Core, load: Load, entries: [Entry]) -> Trial {
     }
   }
 
+  // The refusals are all counted, and each cassette has the fewest notes that a withdrawal left.
+  claim if result is :lasted(usage) { usage.is_true_so_far() }
+  claim before Usage.add(_, when, service) {
+    last serve returned service
+      and entries.get(events_played() - 1) is some(entry)
+      and when == entry.when
+  }
+
   var machine = Machine.new(), usage = Usage {}
   for at, entry in entries {
-    invariant events_played() == at and has_lasted_so_far()
+    invariant events_played() == at and has_lasted_so_far() and usage.is_true_so_far()
 
     match entry.event {
       :refill(refill) => machine.refill(edited(refill, load))
@@ -85,6 +93,20 @@ fn short_cassettes(service: Service) -> SlotSet {
 }
 
 fn Usage.add(edit self, when: Str, service: Service) {
+  // A low point only moves for a count that's lower still, so a tie keeps the earlier time.
+  claim every slot in 0..slots {
+    earlier = (old @lowest)[slot]
+    left = service.after.cassettes[slot]
+    if takes_from(service, slot)
+        and (earlier is none or earlier is some(low) and left < low.count) {
+      @lowest[slot] is some(low) and low.count == left and low.when == when
+    } else {
+      @lowest[slot] == earlier
+    }
+  }
+
+  claim @refused == old @refused + if service.outcome is :presented(_) { 0 } else { 1 }
+
   if service.outcome is not :presented(_) { @refused += 1 }
   for slot in 0..slots {
     count = service.after.cassettes[slot]
@@ -109,6 +131,28 @@ spec fn has_lasted_so_far() -> Bool {
 
 spec fn leaves_short(service: Service, slot: Slot) -> Bool {
   service.before.cassettes[slot] != 0 and service.after.cassettes[slot] <= 39
+}
+
+spec fn Usage.is_true_so_far(self) -> Bool {
+  @refused == serve.calls.count(
+    call => call.result is some(service) and service.outcome is not :presented(_)
+  )
+    and every slot in 0..slots {
+      (every serve(_, _, _) returned service {
+        if takes_from(service, slot) {
+          @lowest[slot] is some(low) and low.count <= service.after.cassettes[slot]
+        }
+      })
+        and if @lowest[slot] is some(low) {
+          any serve(_, _, _) returned service {
+            takes_from(service, slot) and service.after.cassettes[slot] == low.count
+          }
+        }
+    }
+}
+
+spec fn takes_from(service: Service, slot: Slot) -> Bool {
+  service.after.cassettes[slot] != service.before.cassettes[slot]
 }
 
 // Whether the customer was paid, unless no 40 notes of the loaded kinds make the amount.
