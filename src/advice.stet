@@ -1,7 +1,7 @@
 // Finds a standing load that would have lasted, by the steps that the operator would take by hand.
 import ./journal { Entry }
-import ./loads { Load, is_ever_loaded }
-import ./notes { SlotSet, pesos, slots }
+import ./loads { Load, has_notes_for, is_ever_loaded }
+import ./notes { Slot, SlotSet, pesos, slots }
 import ./shadow { Core }
 import ./trial { Shortfall, Trial, Usage, reserve, try_load }
 
@@ -14,6 +14,15 @@ pub data Advice { load: Load, trial: Trial }
 
 // A strap of each note that the journal ever loads, or none if it loads nothing.
 pub fn first_load(entries: [Entry]) -> Load? {
+  claim every slot in 0..slots {
+    count = if result is some(load) { load[slot] } else { none }
+    if has_notes_for(slot, entries) { count == 100 } else { count is none }
+  }
+
+  claim if result is some(load) {
+    any slot in 0..slots { load[slot] is not none }
+  }
+
   var load: Load = [none; slots]
   for slot in 0..slots {
     if is_ever_loaded(slot, entries) { load[slot] = strap }
@@ -23,8 +32,40 @@ pub fn first_load(entries: [Entry]) -> Load? {
 }
 
 pub fn advise(core: Core, first: Load, entries: [Entry]) -> Advice {
+  proved require is_in_straps(first, first)
+
+  // It follows the steps, and stops at the first load that lasts.
+  claim before try_load(on_core, tried, replayed) {
+    on_core == core
+      and identical(replayed, entries)
+      and if try_load never called {
+        tried == first
+      } else {
+        last try_load(_, earlier, _) returned outcome
+          and outcome is :fell_short(shortfall)
+          and is_next_step(tried, earlier, shortfall.is_short)
+      }
+  }
+
+  // The load is the one that was tried, and it only gives up once every note is at 9900.
+  claim last try_load(_, tried, _) returned outcome
+    and tried == result.load
+    and outcome == result.trial
+  claim is_in_straps(result.load, first)
+  claim if result.trial is :fell_short(_) { room_in(result.load) == 0 }
+
   var load = first
   loop {
+    decreases room_in(load)
+    invariant is_in_straps(load, first)
+    invariant if try_load never called {
+      load == first
+    } else {
+      last try_load(_, earlier, _) returned outcome
+        and outcome is :fell_short(shortfall)
+        and is_next_step(load, earlier, shortfall.is_short)
+    }
+
     // A larger load changes the core's earlier choices too, so each trial is from the start.
     trial = try_load(core, load, entries)
     :fell_short(shortfall) = trial else return Advice { load, trial }
@@ -35,11 +76,33 @@ pub fn advise(core: Core, first: Load, entries: [Entry]) -> Advice {
 // Adds to the cassettes that fell short or, if they're full, to the others. Returns none if every
 // cassette is full.
 fn next_load(load: Load, is_short: SlotSet) -> Load? {
+  proved require is_in_straps(load, load)
+  claim if result is some(next) {
+    is_next_step(next, load, is_short)
+      and is_in_straps(next, load)
+      and 0 <= room_in(next) < room_in(load)
+  } else {
+    room_in(load) == 0
+  }
+
   add_straps(load, is_short) else add_straps(load, [true; slots])
 }
 
 // Returns none if there's no room in any of the chosen cassettes.
 fn add_straps(load: Load, is_chosen: SlotSet) -> Load? {
+  proved require is_in_straps(load, load)
+  claim (result is none)
+    == every slot in 0..slots { not is_chosen[slot] or room_at(load, slot) == 0 }
+  claim if result is some(larger) {
+    every slot in 0..slots {
+      if is_chosen[slot] and load[slot] is some(count) and count != 9900 {
+        larger[slot] == count + 100
+      } else {
+        larger[slot] == load[slot]
+      }
+    }
+  }
+
   var larger = load
   for slot in 0..slots {
     if is_chosen[slot] and load[slot] is some(count) and count < fullest {
@@ -75,4 +138,34 @@ fn describe_load(load: Load, usage: Usage) -> Text {
 fn describe_shortfall(shortfall: Shortfall) -> Text {
   smallest = shortfall.is_short.find(true) else panic("a shortfall has a short cassette")
   "no load found: {pesos[smallest]}s fall below {reserve} at {shortfall.when}\n"
+}
+
+// The rest is what the claims hold the code to.
+
+// Whether `load` has the same notes as `first`, each in whole straps that fit in a cassette.
+spec fn is_in_straps(load: Load, first: Load) -> Bool {
+  every slot in 0..slots {
+    (load[slot] is none) == (first[slot] is none)
+      and if load[slot] is some(count) { 100 <= count <= 9900 and count % 100 == 0 }
+  }
+}
+
+// Step 3 of the advice.
+spec fn is_next_step(load: Load, earlier: Load, is_short: SlotSet) -> Bool {
+  are_short_ones_full = every slot in 0..slots { not is_short[slot] or room_at(earlier, slot) == 0 }
+  every slot in 0..slots {
+    grows = room_at(earlier, slot) > 0 and (is_short[slot] or are_short_ones_full)
+    room_at(load, slot) == room_at(earlier, slot) - if grows { 100 } else { 0 }
+  }
+}
+
+spec fn room_at(load: Load, slot: Slot) -> Int { 9900 - (load[slot] else 9900) }
+
+spec fn room_in(load: Load) -> Int {
+  room_at(load, 0)
+    + room_at(load, 1)
+    + room_at(load, 2)
+    + room_at(load, 3)
+    + room_at(load, 4)
+    + room_at(load, 5)
 }
