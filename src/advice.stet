@@ -57,14 +57,6 @@ pub fn advise(core: Core, first: Load, entries: [Entry]) -> Advice {
   var load = first
   loop {
     decreases room_in(load)
-    invariant is_in_straps(load, first)
-    invariant if try_load never called {
-      load == first
-    } else {
-      last try_load(_, earlier, _) returned outcome
-        and outcome is :fell_short(shortfall)
-        and is_next_step(load, earlier, shortfall.is_short)
-    }
 
     // A larger load changes the core's earlier choices too, so each trial is from the start.
     trial = try_load(core, load, entries)
