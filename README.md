@@ -24,7 +24,7 @@ It prints each withdrawal that had differing bundles, a refusal, a misfeed, unco
 
 Both machines' cassette counts are printed before each refill and at the end, followed by totals. `--summary` prints only those. It exits with 0 whether or not the cores differ, 1 for a mistake in the journal, 2 for a wrong option or an unreadable file, 3 if output was lost, 101 after a panic and 141 if the reader closed the pipe.
 
-On the busy days above, the old core runs out of 100s every evening, and the new one never runs out of a small note. That depends on the load, and **on others the new core does worse**. It spends a well-stocked small note even where large ones would do, so it can run out hours earlier and refuse more customers. This is the first busy day, with two other loads:
+On the busy days above, the old core runs out of 100s every evening, and the new one never runs out of a small note. That depends on the load, and **on others the new core does worse**. It spends a well-stocked small note even where large ones would do, so it can run out hours earlier and refuse more customers. The cure is a better load, which `--load` and `--advise` help to find. This is the first busy day, with two other loads:
 
 | Load | 50s run out, old / new | 100s run out, old / new | Refusals, old / new |
 |-|-|-|-|
@@ -89,13 +89,25 @@ Nothing is proved about the C. The Stet side keeps books of where every note is,
 - A cassette gets the time of the withdrawal that took its last note, and keeps it until it's swapped. No table shows a drained cassette without a time, or a time beside one that has notes.
 - Each cell of a table has the right count, for the right core. The proof stops at the rows that go to the library that lines them up.
 
+**Proved of loads and advice,** up to where the advice is put into words:
+- Putting a load into the journal changes just the listed counts above 0 in its refills. Every other count, event and time stays.
+- The search starts from 100 of each note that the journal loads, follows step 3, and ends. It stops at the first load that lasts, and only gives up when every note is at 9900 and that load fell short too.
+- Each replay for advice gives one core each event once and in order, with the refills edited by the same rule as for `--load`. A load is said to last only if no withdrawal in the whole journal left a cassette that had notes with fewer than 40. Otherwise the search is told of the first one that did.
+- Under its advised load, the new core pays every amount that 40 or fewer of the kinds of note in the machine can make, so fuller cassettes would pay nobody else.
+- "Refused" counts every refusal, and "lowest" is the fewest notes left by a withdrawal that took from that cassette. Only a lower count changes its time.
+
 **Checked on every call of the old core:** exact bundles of at most 40 notes, no note returning to a cassette, and no note appearing or vanishing. The replay's proofs rest on this check for the old machine.
 
 **Only tested:**
 - The C mechanics and the old core, including that their calls return, against a model that follows each note.
 - Reading the journal and giving all of it to the replay, and that the descriptions and tables are printed, in the right places. For these, the whole output is compared with a model's on generated journals.
+- Reading a `--load` list, and that it prints what a journal edited by hand would, on generated journals.
+- The words of the advice, including its pesos and which note "no load found" names. It's compared with a model's on generated journals, which are too short to reach 9900 notes, so that has only a few fixed cases.
+- That pasting an advised load after `--load` gives a replay that lasts too, and that the old core then refuses nobody for want of fuller cassettes.
 - That the C counters are compared with the books after each move.
 - Messages and exit codes, and that no journal makes the program panic.
 - That small notes last longer, and only with the busy days' own load.
 
 A year of busy days, some 370,000 withdrawals, takes about 20 seconds. With six full cassettes, a hard amount takes a millisecond or more, and each misfeed repeats that search.
+
+Advice replays the journal up to 589 times for each core, each time as far as its first shortfall. A year of busy days takes about as long as its report, since nearly every load falls short on the first day. It's slow when the heaviest day comes late: four weeks of busy days and then one with six times the customers took two and a half minutes.
