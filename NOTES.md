@@ -1,7 +1,7 @@
 # Notes
 
 ## Open questions about the spec
-1. **Does "no load found" look past the first withdrawal that leaves a cassette below 40?** It's to name "the smallest note that fell below 40 in the last replay". A replay for advice ends at that first withdrawal, which is all that step 3 looks at, so it names the smallest note that this one left below 40. The alternative is to play on to the journal's end. That could name a smaller note at a later time, often one that only fell because it took over the first one's work.
+1. **With a reserve below 40, may an advised load turn customers away?** The ticket's steps would let it. With `--reserve 10`, withdrawals of 20000, 20000 and 15000 leave `100x500` at 20 notes, which keeps the reserve, but only because the third customer is refused. Rule 10 says that nobody is refused for want of fuller cassettes, and the ticket neither repeats that nor withdraws it. So it stands, and the advice there is `200x500`. Wherever the ticket's steps reach a load with no such refusal, that load is the advice. The alternative is to advise the smaller load, and just count the customer under "refused".
 
 ## Rules that must always hold
 1. The bundle that I'm handed totals exactly what I asked for.
@@ -13,7 +13,7 @@
 7. Both cores get the same withdrawals, flawed notes and refills, and the report hides no difference in what they present, no refusal and no cassette running out.
 8. The new core only sends sound, stacked notes to the bin when a misfeed has left no way to complete the stack.
 9. Every withdrawal ends, in a bundle or a refusal.
-10. When I replay an advised load with `--load`, no loaded cassette of that core falls below 40 notes, and it refuses nobody for want of fuller cassettes.
+10. When I replay an advised load with `--load`, no loaded cassette of that core falls below the reserve that I chose, or 40 notes if I chose none, and it refuses nobody for want of fuller cassettes.
 11. `--load` prints just what the journal would if I had edited its refills by hand.
 
 ## Other rules
@@ -38,6 +38,11 @@
 - The last line needs no line end.
 - A mistake anywhere in the journal means that no report or advice is printed.
 - An item of `--load` is spelled as in a refill. The list has at least one, with commas between them and no spaces. A second `--load` adds to the list.
+- A reserve may be written with a plus sign or leading zeros.
 - A malformed list, or options that don't go together, are reported before the journal is read. A mistake in the journal is reported before a listed note that it never loads, and before there being nothing to advise on.
 - Advice is worked out on each core alone, with its own load, so rule 7's same refills are those of a report.
 - A refusal in rule 10 is for want of fuller cassettes if more notes in the loaded ones would have avoided it. An advised load may still have others: an amount that the loaded notes can't make in 40, and the old core's needless refusals and third misfeeds.
+- Such a refusal is one for lack of notes, where the same core would pay if each loaded cassette were full of sound notes. It can only happen under a reserve below 40.
+- If a replay keeps the reserve to the journal's end but has such a refusal, the first one counts as its shortfall. The short cassettes are those with too few notes for the bundle that full ones would have paid. "No load found" words it like any other shortfall.
+- A replay for advice ends at the first withdrawal that leaves a cassette below the reserve, so "no load found" doesn't name a smaller note that would fall later.
+- Any withdrawal can leave a cassette short, even a refused one, but a refill can't. So a note that's never in the machine during a withdrawal is advised at 100, whatever the reserve.
