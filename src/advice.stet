@@ -3,14 +3,14 @@ import ./journal { Entry }
 import ./loads { Load, has_notes_for, is_ever_loaded }
 import ./notes { Slot, SlotSet, pesos, slots }
 import ./shadow { Core }
-import ./trial { Shortfall, Trial, Usage, reserve, try_load }
+import ./trial { Reserve, Shortfall, Trial, Usage, try_load }
 
 // Notes come in straps, and a cassette only takes whole ones.
 const strap = 100
 const fullest = 9900
 
 // The last load that was tried, and how it did. If it fell short, no load was found.
-pub data Advice { load: Load, trial: Trial }
+pub data Advice { load: Load, reserve: Reserve, trial: Trial }
 
 // A strap of each note that the journal ever loads, or none if it loads nothing.
 pub fn first_load(entries: [Entry]) -> Load? {
@@ -31,27 +31,28 @@ pub fn first_load(entries: [Entry]) -> Load? {
   if load == [none; slots] { none } else { load }
 }
 
-pub fn advise(core: Core, first: Load, entries: [Entry]) -> Advice {
+pub fn advise(core: Core, first: Load, entries: [Entry], reserve: Reserve) -> Advice {
   proved require is_in_straps(first, first)
 
   // It follows the steps, and stops at the first load that lasts.
-  claim before try_load(on_core, tried, replayed) {
+  claim before try_load(on_core, tried, replayed, to_keep) {
     on_core == core
       and identical(replayed, entries)
+      and to_keep == reserve
       and if try_load never called {
         tried == first
       } else {
-        last try_load(_, earlier, _) returned outcome
+        last try_load(_, earlier, _, _) returned outcome
           and outcome is :fell_short(shortfall)
           and is_next_step(tried, earlier, shortfall.is_short)
       }
   }
 
   // The load is the one that was tried, and it only gives up once every note is at 9900.
-  claim last try_load(_, tried, _) returned outcome
+  claim last try_load(_, tried, _, _) returned outcome
     and tried == result.load
     and outcome == result.trial
-  claim is_in_straps(result.load, first)
+  claim is_in_straps(result.load, first) and result.reserve == reserve
   claim if result.trial is :fell_short(_) { room_in(result.load) == 0 }
 
   var load = first
@@ -59,9 +60,9 @@ pub fn advise(core: Core, first: Load, entries: [Entry]) -> Advice {
     decreases room_in(load)
 
     // A larger load changes the core's earlier choices too, so each trial is from the start.
-    trial = try_load(core, load, entries)
-    :fell_short(shortfall) = trial else return Advice { load, trial }
-    load = next_load(load, shortfall.is_short) else return Advice { load, trial }
+    trial = try_load(core, load, entries, reserve)
+    :fell_short(shortfall) = trial else return Advice { load, reserve, trial }
+    load = next_load(load, shortfall.is_short) else return Advice { load, reserve, trial }
   }
 }
 
@@ -108,7 +109,7 @@ fn add_straps(load: Load, is_chosen: SlotSet) -> Load? {
 pub fn Advice.describe(self, core: Core) -> Text {
   match @trial {
     :lasted(usage) => "{core.label}  {describe_load(@load, usage)}"
-    :fell_short(shortfall) => "{core.label}  {describe_shortfall(shortfall)}"
+    :fell_short(shortfall) => "{core.label}  {describe_shortfall(shortfall, @reserve)}"
   }
 }
 
@@ -127,7 +128,7 @@ fn describe_load(load: Load, usage: Usage) -> Text {
   "load {items.join(",")}: {total} pesos, {usage.refused} refused\n{details}"
 }
 
-fn describe_shortfall(shortfall: Shortfall) -> Text {
+fn describe_shortfall(shortfall: Shortfall, reserve: Reserve) -> Text {
   smallest = shortfall.is_short.find(true) else panic("a shortfall has a short cassette")
   "no load found: {pesos[smallest]}s fall below {reserve} at {shortfall.when}\n"
 }

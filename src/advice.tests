@@ -16,5 +16,5 @@ test "if all that fell short are full, a strap is added to every other note with
 
 expect next_load([9900, none, none, none, 9900, 9900], large_notes) is none
 
-expect describe_shortfall(Shortfall { when: "2027-01-04 13:29", is_short: large_notes })
+expect describe_shortfall(Shortfall { when: "2027-01-04 13:29", is_short: large_notes }, 40)
   == "no load found: 500s fall below 40 at 2027-01-04 13:29\n"

@@ -14,6 +14,7 @@ import ./notes { pesos }
 import ./report
 import ./shadow { Shadow }
 import ./tally { Tally }
+import ./trial { Reserve, default_reserve }
 
 // Replays a cash machine's journal on the old C core and on the new one, and reports how they
 // differ.
@@ -103,11 +104,11 @@ spec fn events_played() -> Int {
   Shadow.refill.calls.size + Shadow.flaw.calls.size + Shadow.withdraw.calls.size
 }
 
-fn print_advice(entries: [Entry]) -> u8 {
+fn print_advice(entries: [Entry], reserve: Reserve) -> u8 {
   first = advice.first_load(entries)
     else return io.report(2, "which-notes: --advise: the journal loads no notes")
-  older = advice.advise(:older, first, entries).describe(:older)
-  newer = advice.advise(:newer, first, entries).describe(:newer)
+  older = advice.advise(:older, first, entries, reserve).describe(:older)
+  newer = advice.advise(:newer, first, entries, reserve).describe(:newer)
   io.with_stdout(print => print(older + newer)) catch e {
     return io.report(3, "which-notes: the advice is incomplete: {e}")
   }
@@ -137,7 +138,7 @@ fn main() -> u8 {
   }
 
   var entries = events.into_entries()
-  if options.advise { return print_advice(entries) }
+  if options.advise { return print_advice(entries, default_reserve) }
   if load is some(counts) {
     if loads.first_never_loaded(counts, entries) is some(slot) {
       return io.report(2, "which-notes: --load: the journal never loads {pesos[slot]}s")

@@ -5,8 +5,11 @@ import ./machine { Machine }
 import ./notes { Count, Notes, Slot, SlotSet, max_bundle, note_count, slots, value }
 import ./shadow { Core, Service, serve }
 
+// The fewest notes that a withdrawal may leave in a cassette.
+pub type Reserve = Int where 1 <= it <= 9900
+
 // A cassette that still has a full bundle can do its part of any withdrawal.
-pub const reserve = max_bundle
+pub const default_reserve: Reserve = max_bundle
 
 pub type Trial = lasted(Usage) | fell_short(Shortfall)
 
@@ -18,7 +21,7 @@ pub data LowPoint { count: Count, when: Text }
 pub data Shortfall { when: Text, is_short: SlotSet }
 
 // It stops at the first shortfall, since nothing after that could make the load last.
-pub fn try_load(core: Core, load: Load, entries: [Entry]) -> Trial {
+pub fn try_load(core: Core, load: Load, entries: [Entry], reserve: Reserve) -> Trial {
   // One machine gets each entry once, in order, with its refills edited as `--load` edits them.
   claim Machine.new.calls.size == 1
   claim before Machine.refill(_, given) {
@@ -35,16 +38,20 @@ pub fn try_load(core: Core, load: Load, entries: [Entry]) -> Trial {
   }
 
   // A load only lasts if no withdrawal in the whole journal left a cassette short.
-  claim if result is :lasted(_) { events_played() == entries.size and has_lasted_so_far() }
+  claim if result is :lasted(_) {
+    events_played() == entries.size and has_lasted_so_far(reserve)
+  }
 
   // Otherwise the shortfall is a true account of the first one that did.
-  claim before serve(_, _, _) { has_lasted_so_far() }
+  claim before serve(_, _, _) { has_lasted_so_far(reserve) }
   claim if result is :fell_short(shortfall) {
     last serve returned service
       and entries.get(events_played() - 1) is some(entry)
       and shortfall.when == entry.when
       and shortfall.is_short.has(true)
-      and every slot in 0..slots { shortfall.is_short[slot] == leaves_short(service, slot) }
+      and every slot in 0..slots {
+        shortfall.is_short[slot] == leaves_short(service, slot, reserve)
+      }
   }
 
   // Under a load that lasts, the new core only refuses what fuller cassettes couldn't pay either.
@@ -64,14 +71,14 @@ pub fn try_load(core: Core, load: Load, entries: [Entry]) -> Trial {
 
   var machine = Machine.new(), usage = Usage {}
   for at, entry in entries {
-    invariant events_played() == at and has_lasted_so_far() and usage.is_true_so_far()
+    invariant events_played() == at and has_lasted_so_far(reserve) and usage.is_true_so_far()
 
     match entry.event {
       :refill(refill) => machine.refill(edited(refill, load))
       :misfeed(slot, position, misfeed) => machine.flaw(slot, position, misfeed)
       :withdraw(withdrawal) => {
         service = serve(edit machine, core, withdrawal)
-        is_short = short_cassettes(service)
+        is_short = short_cassettes(service, reserve)
         if is_short.has(true) { return :fell_short(Shortfall { when: entry.when, is_short }) }
         usage.add(entry.when, service)
       }
@@ -83,7 +90,7 @@ pub fn try_load(core: Core, load: Load, entries: [Entry]) -> Trial {
 
 // A trial ends before any cassette can be found drained. So one that's empty when a customer
 // arrives isn't loaded yet, or its latest refill said 0, and it doesn't count.
-fn short_cassettes(service: Service) -> SlotSet {
+fn short_cassettes(service: Service, reserve: Reserve) -> SlotSet {
   var is_short = [false; slots]
   for slot in 0..slots {
     is_short[slot] = service.before.cassettes[slot] > 0 and service.after.cassettes[slot] < reserve
@@ -123,14 +130,14 @@ spec fn events_played() -> Int {
   Machine.refill.calls.size + Machine.flaw.calls.size + serve.calls.size
 }
 
-spec fn has_lasted_so_far() -> Bool {
+spec fn has_lasted_so_far(reserve: Int) -> Bool {
   every serve(_, _, _) returned service {
-    every slot in 0..slots { not leaves_short(service, slot) }
+    every slot in 0..slots { not leaves_short(service, slot, reserve) }
   }
 }
 
-spec fn leaves_short(service: Service, slot: Slot) -> Bool {
-  service.before.cassettes[slot] != 0 and service.after.cassettes[slot] <= 39
+spec fn leaves_short(service: Service, slot: Slot, reserve: Int) -> Bool {
+  service.before.cassettes[slot] != 0 and service.after.cassettes[slot] <= reserve - 1
 }
 
 spec fn Usage.is_true_so_far(self) -> Bool {

@@ -2,13 +2,13 @@
 import ./journal { Journal }
 
 // Tries 100 of each note, on events that are a minute apart from 08:00.
-fn try_hundreds(core: Core, events: [Str]) -> Trial {
+fn try_hundreds(core: Core, events: [Str], reserve: Reserve = 40) -> Trial {
   var journal = Journal.new()
   for minute, event in events {
     journal.add_line("2027-01-04 08:{minute.zero_pad(2)} {event}")
   }
 
-  try_load(core, [100, 100, 100, 100, 100, 100], journal.entries)
+  try_load(core, [100, 100, 100, 100, 100, 100], journal.entries, reserve)
 }
 
 fn at(minute: Int) -> Text { "2027-01-04 08:{minute.zero_pad(2)}" }
@@ -30,6 +30,28 @@ test "exactly 40 notes are enough, and 39 aren't" {
     == thousands(40, 2)
   expect try_hundreds(core, ["refill 1x1000", "withdraw 40000", "withdraw 21000", "withdraw 1000"])
     == short_of_thousands(2)
+}
+
+test "exactly the chosen reserve is enough, and one note fewer isn't" {
+  core = each(Core.all)
+  reserve = each(1, 10, 19)
+  down_to_reserve = "withdraw {(20 - reserve) * 1000}"
+  events: [Str; 5] = [
+    "refill 1x1000",
+    "withdraw 40000",
+    "withdraw 40000",
+    down_to_reserve,
+    "withdraw 1000",
+  ]
+  expect try_hundreds(core, events[..4], reserve) == thousands(reserve, 3)
+  expect try_hundreds(core, events, reserve) == short_of_thousands(4)
+}
+
+test "a reserve above the load leaves a cassette short at any withdrawal, but not at a refill" {
+  core = each(Core.all)
+  expect try_hundreds(core, ["refill 1x1000", "withdraw 105"], 100) == :lasted(Usage { refused: 1 })
+  expect try_hundreds(core, ["refill 1x1000", "withdraw 105"], 101) == short_of_thousands(1)
+  expect try_hundreds(core, ["refill 1x1000"], 101) == :lasted(Usage {})
 }
 
 test "rejected and uncollected notes are gone" {
