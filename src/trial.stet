@@ -1,8 +1,12 @@
 // Replays a journal on one core alone, to see whether a load lasts.
+import ./choice { choose }
 import ./journal { Entry }
 import ./loads { Load, edited, is_edit_of }
 import ./machine { Machine }
-import ./notes { Count, Notes, Slot, SlotSet, max_bundle, note_count, slots, value }
+import ./notes {
+  Amount, Count, Notes, Slot, SlotSet, cassette_capacity, max_bundle, no_notes, note_count, pesos,
+  slots, value,
+}
 import ./shadow { Core, Service, serve }
 
 // The fewest notes that a withdrawal may leave in a cassette.
@@ -17,10 +21,12 @@ pub type Trial = lasted(Usage) | fell_short(Shortfall)
 pub data Usage { refused: Int = 0, lowest: [LowPoint?; slots] = [none; slots] }
 pub data LowPoint { count: Count, when: Text }
 
-// The first withdrawal to leave a cassette below the reserve, and each one that it left so.
+// The first withdrawal to leave a cassette below the reserve, and each one that it left so. Failing
+// that, it's the first to be refused for want of fuller cassettes, and each one that had too few.
 pub data Shortfall { when: Text, is_short: SlotSet }
 
-// It stops at the first shortfall, since nothing after that could make the load last.
+// It stops when a cassette falls below the reserve, since nothing after that could make the load
+// last. It plays on past a refusal, which only decides the trial of a load that keeps the reserve.
 pub fn try_load(core: Core, load: Load, entries: [Entry], reserve: Reserve) -> Trial {
   // One machine gets each entry once, in order, with its refills edited as `--load` edits them.
   claim Machine.new.calls.size == 1
@@ -42,9 +48,9 @@ pub fn try_load(core: Core, load: Load, entries: [Entry], reserve: Reserve) -> T
     events_played() == entries.size and has_lasted_so_far(reserve)
   }
 
-  // Otherwise the shortfall is a true account of the first one that did.
+  // If any did, the shortfall is a true account of the first.
   claim before serve(_, _, _) { has_lasted_so_far(reserve) }
-  claim if result is :fell_short(shortfall) {
+  claim if result is :fell_short(shortfall) and not has_lasted_so_far(reserve) {
     last serve returned service
       and entries.get(events_played() - 1) is some(entry)
       and shortfall.when == entry.when
@@ -52,6 +58,15 @@ pub fn try_load(core: Core, load: Load, entries: [Entry], reserve: Reserve) -> T
       and every slot in 0..slots {
         shortfall.is_short[slot] == leaves_short(service, slot, reserve)
       }
+  }
+
+  // A load that kept the reserve is only turned down if the reserve is less than a full bundle, and
+  // somebody was refused an amount that the loaded kinds of note can make.
+  claim if result is :fell_short(shortfall) and has_lasted_so_far(reserve) {
+    reserve < 40
+      and events_played() == entries.size
+      and shortfall.is_short.has(true)
+      and has_refused_a_payable_amount()
   }
 
   // Under a load that lasts, the new core only refuses what fuller cassettes couldn't pay either.
@@ -70,6 +85,7 @@ pub fn try_load(core: Core, load: Load, entries: [Entry], reserve: Reserve) -> T
   }
 
   var machine = Machine.new(), usage = Usage {}
+  var first_want: Shortfall? = none
   for at, entry in entries {
     invariant events_played() == at and has_lasted_so_far(reserve) and usage.is_true_so_far()
 
@@ -81,11 +97,15 @@ pub fn try_load(core: Core, load: Load, entries: [Entry], reserve: Reserve) -> T
         is_short = short_cassettes(service, reserve)
         if is_short.has(true) { return :fell_short(Shortfall { when: entry.when, is_short }) }
         usage.add(entry.when, service)
+        if first_want is none
+            and wanting_cassettes(core, withdrawal.amount, service) is some(wanting) {
+          first_want = Shortfall { when: entry.when, is_short: wanting }
+        }
       }
     }
   }
 
-  :lasted(usage)
+  if first_want is some(shortfall) { :fell_short(shortfall) } else { :lasted(usage) }
 }
 
 // A trial ends before any cassette can be found drained. So one that's empty when a customer
@@ -97,6 +117,40 @@ fn short_cassettes(service: Service, reserve: Reserve) -> SlotSet {
   }
 
   is_short
+}
+
+// The cassettes that had too few notes, if `service` is a refusal that full ones would have
+// avoided.
+fn wanting_cassettes(core: Core, amount: Amount, service: Service) -> SlotSet? {
+  if service.outcome is :presented(_) | :gave_up { return none }
+
+  left = service.after.cassettes
+  if left.all(count => count == 0 or count >= max_bundle) { return none }
+
+  var full = no_notes
+  for slot in 0..slots {
+    if left[slot] > 0 { full[slot] = cassette_capacity }
+  }
+
+  bundle = try match core {
+    :older => old_choice(amount, full)
+    :newer => choose(amount, full, max_bundle)
+  }
+
+  var is_wanting = [false; slots]
+  for slot in 0..slots { is_wanting[slot] = left[slot] < bundle[slot] }
+  if is_wanting.has(true) { is_wanting } else { none }
+}
+
+// The bundle that legacy/core.c would plan. The C only answers by dispensing, so it can't be asked.
+fn old_choice(amount: Amount, stock: Notes) -> Notes? {
+  var bundle = no_notes, owed: Int = amount
+  for slot in reverse 0..slots {
+    bundle[slot] = min(owed / pesos[slot], stock[slot])
+    owed -= bundle[slot] * pesos[slot]
+  }
+
+  if owed == 0 and note_count(bundle) <= max_bundle { bundle } else { none }
 }
 
 fn Usage.add(edit self, when: Str, service: Service) {
@@ -160,6 +214,12 @@ spec fn Usage.is_true_so_far(self) -> Bool {
 
 spec fn takes_from(service: Service, slot: Slot) -> Bool {
   service.after.cassettes[slot] != service.before.cassettes[slot]
+}
+
+spec fn has_refused_a_payable_amount() -> Bool {
+  any serve(_, _, withdrawal) returned service {
+    not pays_if_any_load_could(service, withdrawal.amount)
+  }
 }
 
 // Whether the customer was paid, unless no 40 notes of the loaded kinds make the amount.

@@ -98,3 +98,49 @@ test "a shortfall has every cassette that its withdrawal left below 40" {
   expect try_hundreds(each(Core.all), events)
     == :fell_short(Shortfall { when: at(8), is_short: [false, false, false, false, true, true] })
 }
+
+// These leave 20 of the 1000s, at 08:02.
+const down_to_20: List<Str> = ["refill 1x1000", "withdraw 40000", "withdraw 40000"]
+
+test "a load that keeps the reserve doesn't last if fuller cassettes would have paid somebody" {
+  events = down_to_20 + ["withdraw 21000", "withdraw 22000", "refill 1x1000", "withdraw 1000"]
+  expect try_hundreds(each(Core.all), events, 10) == short_of_thousands(3)
+}
+
+test "a cassette that falls below the reserve counts ahead of an earlier refusal" {
+  events = down_to_20 + ["withdraw 21000", "withdraw 11000"]
+  expect try_hundreds(each(Core.all), events, 10) == short_of_thousands(4)
+}
+
+test "a refusal counts if it's a misfeed that left too few notes" {
+  events = down_to_20 + ["misfeed 1000 skew", "withdraw 20000"]
+  expect try_hundreds(each(Core.all), events, 10) == short_of_thousands(4)
+}
+
+test "a refusal is put down to just the cassettes that had too few notes for it" {
+  events = down_to_20 + ["refill 1x20", "withdraw 800", "withdraw 800", "withdraw 21020"]
+  expect try_hundreds(each(Core.all), events, 10) == short_of_thousands(6)
+}
+
+test "a load still lasts if it only refuses what full cassettes would" {
+  events = down_to_20 + [each("withdraw 105", "withdraw 500", "withdraw 41000")]
+  expect try_hundreds(each(Core.all), events, 10) == thousands(20, 2, refused: 1)
+}
+
+test "the old core's needless refusal only counts if full cassettes would have avoided it" {
+  events = down_to_20 + ["refill 1x200 1x500"]
+  expect try_hundreds(:older, events + ["withdraw 600"], 10) == thousands(20, 2, refused: 1)
+
+  // With 19 of the 500s left, it takes them all and can't make up the rest in 200s.
+  odd_500s: List<Str> = [
+    "refill 1x200 1x500", "withdraw 20000", "withdraw 20000", "withdraw 500", "withdraw 10000",
+  ]
+  expect try_hundreds(:older, odd_500s, 10)
+    == :fell_short(Shortfall { when: at(4), is_short: [false, false, false, false, true, false] })
+}
+
+test "the old core's third misfeed isn't put down to the load" {
+  flaws: List<Str> = ["misfeed 1000 skew", "misfeed 1000 skew at 2", "misfeed 1000 skew at 3"]
+  expect try_hundreds(:older, down_to_20 + flaws + ["withdraw 1000"], 10)
+    == thousands(17, 6, refused: 1)
+}
