@@ -1,5 +1,5 @@
 // which-notes [--summary] [--load LIST] [JOURNAL]
-// which-notes --advise [JOURNAL]
+// which-notes --advise [--reserve N] [JOURNAL]
 //
 // Exits with 1 for a mistake in the journal, 2 for a wrong option or a journal that can't be read,
 // and 3 if output was lost. Differences between the cores are expected, so they exit with 0.
@@ -23,11 +23,15 @@ data Options {
   summary: Bool,       // print only the cassette counts and the totals
   load: List<Text>,    // replay as if the refills had said these counts, such as 200x50,300x100
   advise: Bool,        // print only a load for each core that would have lasted
+  reserve: Reserve?,   // with --advise, keep this many notes in each cassette, in place of 40
 }
   where not advise or (load.is_empty() and not summary),
-    "--advise can't go with --load or --summary"
+    "--advise can't go with --load or --summary",
+    advise or reserve is none, "--reserve needs --advise"
 
-Options is cli.Cli { journal as "JOURNAL", load as "--load LIST" }
+Options is cli.Cli {
+  journal as "JOURNAL", load as "--load LIST", reserve as "--reserve N"
+}
 
 fn replay(entries: [Entry], is_summary: Bool, print: fn([u8]) fails io.Error) {
   // The machines get every entry once, in order, and nothing else.
@@ -117,7 +121,7 @@ fn print_advice(entries: [Entry], reserve: Reserve) -> u8 {
 }
 
 fn main() -> u8 {
-  options = cli.read<Options>("which-notes") catch e { return cli.report(e) }
+  options = cli.read<Options>("which-notes", reject_repeats: true) catch e { return cli.report(e) }
   var load: Load? = none
   if not options.load.is_empty() {
     load = loads.parse(options.load.join(",")) catch problem {
@@ -138,7 +142,10 @@ fn main() -> u8 {
   }
 
   var entries = events.into_entries()
-  if options.advise { return print_advice(entries, default_reserve) }
+  if options.advise {
+    return print_advice(entries, options.reserve else default_reserve)
+  }
+
   if load is some(counts) {
     if loads.first_never_loaded(counts, entries) is some(slot) {
       return io.report(2, "which-notes: --load: the journal never loads {pesos[slot]}s")

@@ -690,6 +690,161 @@ test "--advise goes with neither --load nor --summary" with scenarios {
   expect_failure(args, only_100s, 2, "--advise can't go with --load or --summary (see --help)")
 }
 
+const fifty_1000s: Str = """
+  2027-01-04 08:00 refill 7x20 5000x1000
+  2027-01-04 09:00 withdraw 40000
+  2027-01-04 10:00 withdraw 10000
+  """
+
+test "exactly the chosen reserve is enough, and an unused note has to keep it too" with scenarios {
+  expect_output("--advise --reserve 150", fifty_1000s, """
+    old  load 200x20,200x1000: 204000 pesos, 0 refused
+      20s unused
+      1000s lowest 150 at 2027-01-04 10:00
+    new  load 200x20,200x1000: 204000 pesos, 0 refused
+      20s unused
+      1000s lowest 150 at 2027-01-04 10:00
+    """)
+}
+
+test "a reserve of one more note takes another strap" with scenarios {
+  expect_output("--reserve 151 --advise", fifty_1000s, """
+    old  load 200x20,300x1000: 304000 pesos, 0 refused
+      20s unused
+      1000s lowest 250 at 2027-01-04 10:00
+    new  load 200x20,300x1000: 304000 pesos, 0 refused
+      20s unused
+      1000s lowest 250 at 2027-01-04 10:00
+    """)
+}
+
+test "a small reserve lets a cassette run lower" with scenarios {
+  expect_output(
+    "--advise --reserve 10",
+    """
+      2027-01-04 08:00 refill 500x500
+      2027-01-04 09:00 withdraw 15000
+      2027-01-04 10:00 withdraw 15000
+      2027-01-04 11:00 withdraw 15000
+      2027-01-05 08:00 refill 500x500
+      2027-01-05 09:00 withdraw 20000
+      """,
+    """
+      old  load 100x500: 50000 pesos, 0 refused
+        500s lowest 10 at 2027-01-04 11:00
+      new  load 100x500: 50000 pesos, 0 refused
+        500s lowest 10 at 2027-01-04 11:00
+      """,
+  )
+}
+
+test "a small reserve allows for each core's own rejected notes" with scenarios {
+  expect_output(
+    "--advise --reserve 25",
+    """
+      2027-01-04 08:00 refill 10x100
+      2027-01-04 08:30 withdraw 105
+      2027-01-04 09:00 withdraw 4000 uncollected
+      2027-01-04 09:30 misfeed 100 skew at 5
+      2027-01-04 10:00 withdraw 3400
+      """,
+    """
+      old  load 200x100: 20000 pesos, 1 refused
+        100s lowest 121 at 2027-01-04 10:00
+      new  load 100x100: 10000 pesos, 1 refused
+        100s lowest 25 at 2027-01-04 10:00
+      """,
+  )
+}
+
+test "a large reserve ignores a cassette that's empty or not loaded yet" with scenarios {
+  expect_output(
+    "--advise --reserve 250",
+    """
+      2027-01-04 08:00 refill 10x50 10x500
+      2027-01-04 09:00 withdraw 450
+      2027-01-04 09:10 withdraw 16000
+      2027-01-05 08:00 refill 0x50 10x200
+      2027-01-05 09:00 withdraw 15000
+      2027-01-05 09:10 withdraw 2600
+      """,
+    """
+      old  load 300x50,300x200,400x500: 275000 pesos, 1 refused
+        50s lowest 291 at 2027-01-04 09:00
+        200s unused
+        500s lowest 338 at 2027-01-05 09:00
+      new  load 300x50,300x200,400x500: 275000 pesos, 0 refused
+        50s lowest 291 at 2027-01-04 09:00
+        200s lowest 297 at 2027-01-05 09:10
+        500s lowest 334 at 2027-01-05 09:10
+      """,
+  )
+}
+
+test "no load found gives the chosen reserve" with scenarios {
+  expect_output(
+    "--advise --reserve 9900",
+    """
+      2027-01-04 08:00 refill 10x20 10x1000
+      2027-01-04 09:00 withdraw 2000
+      """,
+    """
+      old  no load found: 1000s fall below 9900 at 2027-01-04 09:00
+      new  no load found: 1000s fall below 9900 at 2027-01-04 09:00
+      """,
+  )
+}
+
+test "a small reserve isn't kept by turning a customer away" with scenarios {
+  expect_output(
+    "--advise --reserve 10",
+    """
+      2027-01-04 08:00 refill 500x500
+      2027-01-04 09:00 withdraw 20000
+      2027-01-04 10:00 withdraw 20000
+      2027-01-04 11:00 withdraw 15000
+      """,
+    """
+      old  load 200x500: 100000 pesos, 0 refused
+        500s lowest 90 at 2027-01-04 11:00
+      new  load 200x500: 100000 pesos, 0 refused
+        500s lowest 90 at 2027-01-04 11:00
+      """,
+  )
+}
+
+test "a wrong --reserve is reported before the journal is read" with scenarios {
+  (args, message) = each(
+    ("--advise --reserve 0", "must be 1 to 9900"),
+    ("--advise --reserve -40", "must be 1 to 9900"),
+    ("--advise --reserve 9901", "must be 1 to 9900"),
+    ("--advise --reserve 99999999999999999999", "is out of range"),
+    ("--advise --reserve 40.5", "has to be an integer"),
+    ("--advise --reserve=", "has to be an integer"),
+    ("--advise --reserve", "needs a value after it: N"),
+    ("--advise --reserve 50 --reserve 50", "was given twice"),
+    ("--reserve 40", "needs --advise"),
+    ("--summary --reserve 50", "needs --advise"),
+    ("--load 100x20 --reserve 50", "needs --advise"),
+  )
+  expect_failure(args, each(fifty_1000s, "nonsense"), 2, "--reserve {message} (see --help)")
+}
+
+test "a flag may still be given twice" with scenarios {
+  flag = each("--advise", "--summary")
+  with_tool(() => {
+    expect run_command("{flag} {flag}", input: fifty_1000s) == run_command(flag, input: fifty_1000s)
+  })
+}
+
+test "--help describes --reserve" with scenarios {
+  with_tool(() => {
+    expect run_command("--help").stdout.contains(
+      "--reserve N  with --advise, keep this many notes in each cassette, in place of 40 (1 to 9900)\n"
+    )
+  })
+}
+
 // Large bundles, so that a few withdrawals use up a strap, and flaws on either side of its end.
 type Bundle = Int where 15 <= it <= 41
 type Depth = Int where 1 <= it <= 120
