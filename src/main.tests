@@ -904,13 +904,46 @@ fn journal_of(happenings: [Happening]) -> Text {
   journal
 }
 
+// Each strap of a reserve takes another replay, so the largest are left to the fixed cases.
+type SmallReserve = Int where 1 <= it < 40
+type LargeReserve = Int where 40 <= it <= 250
+
+fn expect_model_advice(args: Str, reserve: Int, happenings: [Happening]) {
+  expected = model_advice("old", happenings, reserve) + model_advice("new", happenings, reserve)
+  with_tool(() => {
+    expect run_command(args, input: journal_of(happenings)) == CommandResult { stdout: expected }
+  })
+}
+
 test "the advice agrees with a model's" (first: Slot, others: [Bool?; 6], steps: HeavySteps)
     with scenarios {
-  happenings = happenings_in(first, others, steps)
-  with_tool(() => {
-    expect run_command("--advise", input: journal_of(happenings))
-      == CommandResult { stdout: model_advice("old", happenings) + model_advice("new", happenings) }
-  })
+  expect_model_advice("--advise", 40, happenings_in(first, others, steps))
+}
+
+test "the advice for a small reserve agrees with a model's" (
+  first: Slot,
+  others: [Bool?; 6],
+  steps: HeavySteps,
+  reserve: SmallReserve,
+) with scenarios {
+  expect_model_advice("--advise --reserve {reserve}", reserve, happenings_in(first, others, steps))
+}
+
+test "the advice for a large reserve agrees with a model's" (
+  first: Slot,
+  others: [Bool?; 6],
+  steps: HeavySteps,
+  reserve: LargeReserve,
+) with scenarios {
+  expect_model_advice("--advise --reserve {reserve}", reserve, happenings_in(first, others, steps))
+}
+
+fn advised_list(advised: Str, core: Str) -> Text {
+  (advised.cut_text("{core}  load ").1 else panic("no load was found")).cut(':').0
+}
+
+fn filled_up(list: Str) -> Text {
+  list.split(',').map(item => "9999x{item.cut('x').1 else ""}").join(",")
 }
 
 // One core's refusals for lack of notes, in a summary.
@@ -935,7 +968,7 @@ test "an advised load that's pasted after --load lasts, and full cassettes would
   core = if is_old { "old" } else { "new" }
   with_tool(() => {
     advised = run_command("--advise", input: journal).stdout
-    list = (advised.cut_text("{core}  load ").1 else panic("no load was found")).cut(':').0
+    list = advised_list(advised, core)
     ran = run_command("--summary --load {list}", input: journal)
     expect ran.exit_code == 0
 
@@ -946,9 +979,50 @@ test "an advised load that's pasted after --load lasts, and full cassettes would
       expect ran_out == "-" and (loaded == "0" or left.to_int() is some(count) and count >= 40)
     }
 
-    full = list.split(',').map(item => "9999x{item.cut('x').1 else ""}").join(",")
-    with_full = run_command("--summary --load {full}", input: journal).stdout
+    with_full = run_command("--summary --load {filled_up(list)}", input: journal).stdout
     expect refusals_for_notes(ran.stdout, core).size == 2
     expect refusals_for_notes(ran.stdout, core) == refusals_for_notes(with_full, core)
   })
+}
+
+test "an advised load keeps the chosen reserve after --load, and pays as many as full cassettes" (
+  first: Slot,
+  others: [Bool?; 6],
+  steps: HeavySteps,
+  small: SmallReserve?,
+  large: LargeReserve,
+) with scenarios {
+  reserve: Int = small else large
+  journal = journal_of(happenings_in(first, others, steps))
+  with_tool(() => {
+    advised = run_command("--advise --reserve {reserve}", input: journal).stdout
+    for core in ["old", "new"] {
+      list = advised_list(advised, core)
+      summary = run_command("--summary --load {list}", input: journal).stdout
+      for section in summary.split_text("\n\n") {
+        // A note that's first loaded after the last withdrawal keeps its one strap.
+        is_unvisited =
+          section.starts_with("At the end") and not has_withdrawal_since_refill(journal)
+        for line in section.lines() {
+          [_, label, loaded, _, _, _, left, ran_out, ..] = line.words().list() else continue
+          if label != core or (is_unvisited and loaded == "100") { continue }
+          expect ran_out == "-"
+            and (loaded == "0" or left.to_int() is some(count) and count >= reserve)
+        }
+      }
+
+      with_full = run_command("--summary --load {filled_up(list)}", input: journal).stdout
+      expect bundles_presented(summary, core) >= bundles_presented(with_full, core)
+    }
+  })
+}
+
+fn has_withdrawal_since_refill(journal: Str) -> Bool {
+  journal.split_text("refill").last() is some(rest) and rest.contains("withdraw")
+}
+
+fn bundles_presented(summary: Str, core: Str) -> Int {
+  counts =
+    (summary.cut_text("bundles presented").1 else panic("there are no totals")).words().list()
+  counts[if core == "old" { 0 } else { 1 }].to_int() else panic("a total is a number")
 }

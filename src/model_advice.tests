@@ -9,9 +9,16 @@ pub type Happening = refill([Bool?; 6]) | flaw(Slot, Int, Misfeed) | ask(Int, is
 
 pub fn time_of(minute: Int) -> Text { "2027-01-04 09:{minute.zero_pad(2)}" }
 
-data Visit { when: Text, before: Notes, after: Notes, is_refused: Bool, short: List<Slot> }
+data Visit {
+  when: Text,
+  before: Notes,
+  after: Notes,
+  is_refused: Bool,
+  short: List<Slot>,
+  wanting: List<Slot>,
+}
 
-fn visits(core: Str, load: Notes, happenings: [Happening]) -> List<Visit> {
+fn visits(core: Str, load: Notes, happenings: [Happening], reserve: Int) -> List<Visit> {
   var model = Model { queues: List.filled(6, []) }, said = no_load, seen = List<Visit>()
   for minute, happening in happenings {
     match happening {
@@ -24,10 +31,17 @@ fn visits(core: Str, load: Notes, happenings: [Happening]) -> List<Visit> {
       }
       :ask(amount, _) => {
         before = model.stock()
-        bundle = if core == "old" { model.old_bundle(amount) } else { model.new_bundle(amount) }
+        bundle = ask(edit model, core, amount)
         after = model.stock()
-        short = every_slot.filter(slot => said[slot] != 0 and after[slot] < 40)
-        seen.push(Visit { when: time_of(minute), before, after, is_refused: bundle is none, short })
+        short = every_slot.filter(slot => said[slot] != 0 and after[slot] < reserve)
+        is_refused = bundle is none
+        wanting = if is_refused and not model.has_given_up {
+          too_few(core, amount, after)
+        } else {
+          List<Slot>()
+        }
+
+        seen.push(Visit { when: time_of(minute), before, after, is_refused, short, wanting })
       }
     }
   }
@@ -35,21 +49,39 @@ fn visits(core: Str, load: Notes, happenings: [Happening]) -> List<Visit> {
   seen
 }
 
+fn ask(edit model: Model, core: Str, amount: Int) -> Notes? {
+  if core == "old" { model.old_bundle(amount) } else { model.new_bundle(amount) }
+}
+
+// Asks a second machine, which has plenty of each note that's left, and sees what it took more of.
+fn too_few(core: Str, amount: Int, left: Notes) -> List<Slot> {
+  var fuller = Model { queues: left.map(count => sound_notes(if count == 0 { 0 } else { 100 })) }
+  bundle = ask(edit fuller, core, amount) else return []
+  every_slot.filter(slot => bundle[slot] > left[slot])
+}
+
 const no_load: Notes = [0; 6]
 const every_slot: List<Slot> = [0, 1, 2, 3, 4, 5]
 
 // An hour's journal can't use up 9900 notes, so test/advice.sh has the cases that do.
-pub fn model_advice(core: Str, happenings: [Happening]) -> Text {
+pub fn model_advice(core: Str, happenings: [Happening], reserve: Int) -> Text {
   covered = every_slot.filter(slot => {
     happenings.any(happening => happening is :refill(has_notes) and has_notes[slot] == true)
   })
 
   var load = no_load
   for slot in covered { load[slot] = 100 }
-  var seen = visits(core, load, happenings)
-  while seen.first_where(visit => not visit.short.is_empty()) is some(visit) {
-    for slot in visit.short { load[slot] += 100 }
-    seen = visits(core, load, happenings)
+  var seen = visits(core, load, happenings, reserve)
+  loop {
+    if seen.first_where(visit => not visit.short.is_empty()) is some(visit) {
+      for slot in visit.short { load[slot] += 100 }
+    } else if seen.first_where(visit => not visit.wanting.is_empty()) is some(visit) {
+      for slot in visit.wanting { load[slot] += 100 }
+    } else {
+      break
+    }
+
+    seen = visits(core, load, happenings, reserve)
   }
 
   list = covered.map(slot => "{load[slot]}x{faces[slot]}").join(",")
