@@ -34,14 +34,27 @@ old  no load found: 1000s fall below 40 at 2027-01-04 12:07
 new  no load found: 1000s fall below 40 at 2027-01-04 12:07
 END
 
+# 9900 notes keep a reserve of 10, but only by refusing the last customer.
+{
+  echo '2027-01-04 08:00 refill 1x1000'
+  withdrawals 248 40000 2027-01-04
+} | "$PROGRAM" --advise --reserve 10 > out
+cmp - out <<END
+old  no load found: 1000s fall below 10 at 2027-01-04 12:08
+new  no load found: 1000s fall below 10 at 2027-01-04 12:08
+END
+
 # Each core's advice for a week of busy days lasts when it's pasted after --load.
 awk -v days=7 -f "$(dirname "$0")/../examples/busy_days.awk" > journal
-"$PROGRAM" --advise journal > advice
-for core in old new; do
-  list=$(sed -n "s/^$core  load \(.*\): [0-9]* pesos, 0 refused$/\1/p" advice)
-  "$PROGRAM" --summary --load "$list" journal | awk -v core="$core" '
-    $2 == core && NF >= 8 { rows++; if ($7 < 40) wrong++ }
-    /^refused/ { if ($(core == "old" ? NF - 1 : NF) != 0) wrong++ }
-    END { exit wrong || rows != 7 * 4 }
-  '
+for reserve in 1 40 150; do
+  "$PROGRAM" --advise --reserve "$reserve" journal > "advice.$reserve"
+  for core in old new; do
+    list=$(sed -n "s/^$core  load \(.*\): [0-9]* pesos, 0 refused$/\1/p" "advice.$reserve")
+    "$PROGRAM" --summary --load "$list" journal | awk -v core="$core" -v reserve="$reserve" '
+      $2 == core && NF >= 8 { rows++; if ($7 < reserve) wrong++ }
+      /^refused/ { if ($(core == "old" ? NF - 1 : NF) != 0) wrong++ }
+      END { exit wrong || rows != 7 * 4 }
+    '
+  done
 done
+"$PROGRAM" --advise journal | cmp - advice.40

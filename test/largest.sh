@@ -28,3 +28,7 @@ sed 's/9999x/1x/g' journal | "$PROGRAM" --load "$(echo "${full#* refill }" | tr 
 "$PROGRAM" --advise journal > out
 grep -qxF 'old  load 100x20,100x50,100x100,100x200,100x500,100x1000: 187000 pesos, 4 refused' out
 grep -qxF "new  no load found: 20s fall below 40 at $at" out
+
+"$PROGRAM" --advise --reserve 9900 journal > out
+grep -qxF "old  no load found: 1000s fall below 9900 at $at" out
+grep -qxF "new  no load found: 1000s fall below 9900 at $at" out
