@@ -4,8 +4,8 @@ import ./journal { Entry }
 import ./loads { Load, edited, is_edit_of }
 import ./machine { Machine }
 import ./notes {
-  Amount, Count, Notes, Slot, SlotSet, cassette_capacity, max_bundle, no_notes, note_count, pesos,
-  slots, value,
+  Amount, Count, Notes, Slot, SlotSet, cassette_capacity, max_bundle, no_notes, note_count, pays,
+  pesos, slots, value,
 }
 import ./shadow { Core, Service, serve }
 
@@ -88,6 +88,11 @@ pub fn try_load(core: Core, load: Load, entries: [Entry], reserve: Reserve) -> T
   var first_want: Shortfall? = none
   for at, entry in entries {
     invariant events_played() == at and has_lasted_so_far(reserve) and usage.is_true_so_far()
+    invariant if first_want is some(want) {
+      reserve < 40 and want.is_short.has(true) and has_refused_a_payable_amount()
+    }
+
+    invariant if first_want is none and core is :newer { not has_refused_a_payable_amount() }
 
     match entry.event {
       :refill(refill) => machine.refill(edited(refill, load))
@@ -122,6 +127,23 @@ fn short_cassettes(service: Service, reserve: Reserve) -> SlotSet {
 // The cassettes that had too few notes, if `service` is a refusal that full ones would have
 // avoided.
 fn wanting_cassettes(core: Core, amount: Amount, service: Service) -> SlotSet? {
+  proved require every slot in 0..slots {
+    (service.before.cassettes[slot] == 0) == (service.after.cassettes[slot] == 0)
+  }
+
+  // Only a cassette with less than a full bundle is blamed, and only for an amount that can be
+  // made.
+  claim if result is some(is_blamed) {
+    is_blamed.has(true) and not pays_if_any_load_could(service, amount) and every slot in 0..slots {
+      if is_blamed[slot] { 0 < service.after.cassettes[slot] < 40 }
+    }
+  }
+
+  claim if result is none and core is :newer and service.outcome is :no_combination {
+    pays_if_any_load_could(service, amount)
+      or any bundle: Notes { pays(bundle, amount, service.after.cassettes, 40) }
+  }
+
   if service.outcome is :presented(_) | :gave_up { return none }
 
   left = service.after.cassettes
