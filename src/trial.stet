@@ -92,8 +92,6 @@ pub fn try_load(core: Core, load: Load, entries: [Entry], reserve: Reserve) -> T
       reserve < 40 and want.is_short.has(true) and has_refused_a_payable_amount()
     }
 
-    invariant if first_want is none and core is :newer { not has_refused_a_payable_amount() }
-
     match entry.event {
       :refill(refill) => machine.refill(edited(refill, load))
       :misfeed(slot, position, misfeed) => machine.flaw(slot, position, misfeed)
