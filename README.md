@@ -47,14 +47,21 @@ This prints only a standing load for each core that would have lasted through th
       500s lowest 160 at 2027-01-04 13:29
       1000s lowest 50 at 2027-01-04 13:29
 
-A load lasts if no withdrawal leaves one of that core's cassettes with fewer than 40 notes, which is one full bundle. A cassette that isn't loaded yet, or whose latest refill said 0, doesn't count. The advice **needn't be the smallest load that lasts**. It's the one that these steps reach, in straps of 100:
+A load lasts if no withdrawal leaves one of that core's cassettes with fewer notes than the reserve. That's 40, which is one full bundle, unless you choose another. A cassette that isn't loaded yet, or whose latest refill said 0, doesn't count. The advice **needn't be the smallest load that lasts**. It's the one that these steps reach, in straps of 100:
 
 1. Begin with 100 of each note.
 2. Replay the journal from its start. If the load lasts, that's the advice.
-3. Otherwise stop at the first withdrawal that leaves any cassette below 40, and add 100 to each that it leaves so, unless it's at 9900. If those are all at 9900, add 100 to every other note that isn't. Go back to step 2.
-4. If every note is at 9900, no load is found. That names the smallest note that this withdrawal left below 40.
+3. Otherwise stop at the first withdrawal that leaves any cassette below the reserve, and add 100 to each that it leaves so, unless it's at 9900. If those are all at 9900, add 100 to every other note that isn't. Go back to step 2.
+4. If every note is at 9900, no load is found. That names the smallest note that this withdrawal left below the reserve.
 
 "Refused" counts that core's refusals of every kind, under that load. "Lowest" is the fewest notes left by a withdrawal that took from that cassette, at the first time that was reached. "Unused" means that none took from it, even to the bin. It exits with 0 whether or not a load is found, and with 2 if the journal loads nothing, or beside `--load` or `--summary`.
+
+## Choosing the reserve
+    tmp/main --advise --reserve 150 examples/morning.txt
+
+This advises loads that keep 150 notes in each cassette, in place of 40, and "no load found" gives that number. It's any whole number from 1 to 9900, for every note and both cores. Exactly the reserve is enough. Above 100, even an unused note may get more than one strap. It exits with 2 for any other value, or if `--reserve` is given twice or without `--advise`.
+
+**Below 40, a cassette can keep its reserve and still have too few notes for a customer.** Such a load isn't advised. If a replay keeps the reserve to the journal's end, but refuses somebody whom that core would have paid from full cassettes, step 3 takes the first such refusal as the shortfall, and adds to the cassettes that had too few notes for it. If every note is already at 9900, "no load found" gives the smallest of those and the time of the refusal, in its usual words.
 
 ## The journal
 Each line is a date, a time and an event, in order of time, and ends in LF or CR LF. `#` starts a comment. The machines start empty.
@@ -92,8 +99,9 @@ Nothing is proved about the C. The Stet side keeps books of where every note is,
 **Proved of loads and advice,** up to where the advice is put into words:
 - Putting a load into the journal changes just the listed counts above 0 in its refills. Every other count, event and time stays.
 - The search starts from 100 of each note that the journal loads, follows step 3, and ends. It stops at the first load that lasts, and only gives up when every note is at 9900 and that load fell short too.
-- Each replay for advice gives one core each event once and in order, with the refills edited by the same rule as for `--load`. A load is said to last only if no withdrawal in the whole journal left a cassette that had notes with fewer than 40. Otherwise the search is told of the first one that did.
-- Under its advised load, the new core pays every amount that 40 or fewer of the kinds of note in the machine can make, so fuller cassettes would pay nobody else.
+- Each replay for advice gives one core each event once and in order, with the refills edited by the same rule as for `--load`. A load is said to last only if no withdrawal in the whole journal left a cassette that had notes with fewer than the reserve. If any did, the search is told of the first.
+- A load that keeps the reserve is only turned down if the reserve is below 40, and the core refused an amount that 40 or fewer of the kinds of note in the machine can make.
+- Under its advised load, at any reserve, the new core pays every amount that 40 or fewer of the kinds of note in the machine can make, so fuller cassettes would pay nobody else.
 - "Refused" counts every refusal, and "lowest" is the fewest notes left by a withdrawal that took from that cassette. Only a lower count changes its time.
 
 **Checked on every call of the old core:** exact bundles of at most 40 notes, no note returning to a cassette, and no note appearing or vanishing. The replay's proofs rest on this check for the old machine.
@@ -103,6 +111,7 @@ Nothing is proved about the C. The Stet side keeps books of where every note is,
 - Reading the journal and giving all of it to the replay, and that the descriptions and tables are printed, in the right places. For these, the whole output is compared with a model's on generated journals.
 - Reading a `--load` list, and that it prints what a journal edited by hand would, on generated journals.
 - The words of the advice, including its pesos and which note "no load found" names. It's compared with a model's on generated journals, which are too short to reach 9900 notes, so that has only a few fixed cases.
+- Reading `--reserve` and handing it to the search. Below 40, which refusal and which cassettes the search is told of, and whether the old core would have paid from full cassettes.
 - That pasting an advised load after `--load` gives a replay that lasts too, and that the old core then refuses nobody for want of fuller cassettes.
 - That the C counters are compared with the books after each move.
 - Messages and exit codes, and that no journal makes the program panic.
@@ -110,4 +119,4 @@ Nothing is proved about the C. The Stet side keeps books of where every note is,
 
 A year of busy days, some 370,000 withdrawals, takes about 20 seconds. With six full cassettes, a hard amount takes a millisecond or more, and each misfeed repeats that search.
 
-Advice replays the journal up to 589 times for each core, each time as far as its first shortfall. A year of busy days takes about as long as its report, since nearly every load falls short on the first day. It's slow when the heaviest day comes late: four weeks of busy days and then one with six times the customers took two and a half minutes.
+Advice replays the journal up to 589 times for each core, each time until a cassette falls below the reserve. A year of busy days takes about as long as its report, since nearly every load falls short on the first day. It's slow when the heaviest day comes late: four weeks of busy days and then one with six times the customers took two and a half minutes.
