@@ -75,12 +75,15 @@ Each line is a date, a time and an event, in order of time, and ends in LF or CR
 | `2027-01-04 09:30 misfeed 100 double at 3` | The third 100 from the front will go to the bin, with the note behind it. |
 
 ## How sure is it?
-Nothing is proved about the C. The Stet side keeps books of where every note is, and the proofs are about those. On every run, the C counters are compared with the books after each move, and the program stops with a panic if they differ.
+Nothing is proved about the C. The Stet side keeps books of where every note is, and the proofs are about those. On every run, the C counters are compared with the books after each move that the Stet side makes, and the program stops with a panic if they differ. The old core makes its own moves, so its counts are checked once it has answered.
+
+For both cores, whether a combination is left is judged at the refusal, after any misfeeds and purges. So there may have been one when the customer arrived.
 
 **Proved of the new core:**
 - A presented bundle totals exactly the amount requested, in at most 40 notes.
-- It refuses only if no allowed combination is left in its cassettes. That's judged after any misfeeds and purges, so there may have been one when the customer arrived.
-- No allowed combination is cheaper, by exact shares, than the one that it plans, and a tie goes to the most of the largest note, then of the next. Without a misfeed it rejects no notes, and a customer who can be paid gets that bundle. After one, this holds of the plan for what's still owed.
+- It refuses only if no allowed combination is left in its cassettes.
+- No allowed combination is cheaper, by exact shares, than the one that it plans, and a tie goes to the most of the largest note, then of the next. After a misfeed, the same goes for its plan for what's still owed.
+- Without a misfeed it rejects no notes, and a customer who can be paid gets the planned bundle.
 - It only picks the notes that it has planned, largest first, and only purges a stack that a misfeed has left with no way to be completed. A misfeed costs its own one or two notes, and at worst one stack.
 - A withdrawal finishes, provided that each call into the C returns.
 
@@ -88,7 +91,7 @@ Nothing is proved about the C. The Stet side keeps books of where every note is,
 - Both machines get each event that the replay is given, once and in order. One is served by the old core and the other by the new, and the old core's outcome is what the C replied.
 - A refill puts in just the counts that it names. A flaw is passed to the C just as it was read, but what the C does with it is only tested.
 - In the books, a withdrawal never adds a note to a cassette or takes one from the bin, an uncollected bundle goes to the bin, and every loaded note is in exactly one place.
-- The old core does refuse requests that it could pay. Such a refusal is told apart from one where no combination exists, and the combination found for it is the cheapest, with ties broken in the same way.
+- When the old core refuses for lack of notes, that's put down to "no combination exists" only if none is left. Otherwise the combination named is the one that the new core would plan from those cassettes.
 
 **Proved of the report,** up to where its text is handed over for printing:
 - Without `--summary`, a withdrawal is described if, and only if, the bundles differ, a core refused, a note was rejected, the cash was uncollected or a cassette ran out. The whole description is proved, with each core's outcome and its rejected, exhausted and remaining notes.
@@ -96,12 +99,13 @@ Nothing is proved about the C. The Stet side keeps books of where every note is,
 - A cassette gets the time of the withdrawal that took its last note, and keeps it until it's swapped. No table shows a drained cassette without a time, or a time beside one that has notes.
 - Each cell of a table has the right count, for the right core. The proof stops at the rows that go to the library that lines them up.
 
-**Proved of loads and advice,** up to where the advice is put into words:
+**Proved of loads and advice,** up to where the advice is put into words. These are about the journal that you gave, and promise nothing for other days:
 - Putting a load into the journal changes just the listed counts above 0 in its refills. Every other count, event and time stays.
-- The search starts from 100 of each note that the journal loads, follows step 3, and ends. It stops at the first load that lasts, and only gives up when every note is at 9900 and that load fell short too.
-- Each replay for advice gives one core each event once and in order, with the refills edited by the same rule as for `--load`. A load is said to last only if no withdrawal in the whole journal left a cassette that had notes with fewer than the reserve. If any did, the search is told of the first.
-- A load that keeps the reserve is only turned down if the reserve is below 40, and the core refused an amount that 40 or fewer of the kinds of note in the machine can make.
-- Under its advised load, at any reserve, the new core pays every amount that 40 or fewer of the kinds of note in the machine can make, so fuller cassettes would pay nobody else.
+- The search starts from 100 of each note that the journal loads, follows step 3, and ends. It stops at the first load that a replay accepts, and only gives up when every note is at 9900 and that load is turned down too.
+- Each replay for advice gives one core each event once and in order, with the refills edited by the same rule as for `--load`.
+- A load is accepted only if no withdrawal in the whole journal left a loaded cassette below the reserve. If any did, the replay ends at the first, and the search is told of that one.
+- A load that keeps the reserve is only turned down if the reserve is below 40, and the core refused an amount that full cassettes could make in at most 40 notes. Only the cassettes that were loaded at the time count.
+- Under its advised load, at any reserve, the new core pays every amount that those full cassettes could pay.
 - "Refused" counts every refusal, and "lowest" is the fewest notes left by a withdrawal that took from that cassette. Only a lower count changes its time.
 
 **Checked on every call of the old core:** exact bundles of at most 40 notes, no note returning to a cassette, and no note appearing or vanishing. The replay's proofs rest on this check for the old machine.
@@ -111,7 +115,8 @@ Nothing is proved about the C. The Stet side keeps books of where every note is,
 - Reading the journal and giving all of it to the replay, and that the descriptions and tables are printed, in the right places. For these, the whole output is compared with a model's on generated journals.
 - Reading a `--load` list, and that it prints what a journal edited by hand would, on generated journals.
 - The words of the advice, including its pesos and which note "no load found" names. It's compared with a model's on generated journals, which are too short to reach 9900 notes, so that has only a few fixed cases.
-- Reading `--reserve` and handing it to the search. Below 40, which refusal and which cassettes the search is told of, and whether the old core would have paid from full cassettes.
+- That the search is given the whole journal, the starting load and your `--reserve`, or 40 without one, and that each core's advice is printed under its own name.
+- With a reserve below 40, which refusal turns a load down, which cassettes then get more notes, and whether the old core would have paid from full cassettes.
 - That pasting an advised load after `--load` gives a replay that lasts too, and that the old core then refuses nobody for want of fuller cassettes.
 - That the C counters are compared with the books after each move.
 - Messages and exit codes, and that no journal makes the program panic.
