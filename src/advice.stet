@@ -1,4 +1,5 @@
 // Finds a standing load that would have lasted, by the steps that the operator would take by hand.
+import ./dispenser { Dispenser }
 import ./journal { Entry }
 import ./loads { Load, has_notes_for, is_ever_loaded }
 import ./notes { Slot, SlotSet, pesos, slots }
@@ -33,6 +34,10 @@ pub fn first_load(entries: [Entry]) -> Load? {
 
 pub fn advise(core: Core, first: Load, entries: [Entry], reserve: Reserve) -> Advice {
   proved require is_in_straps(first, first)
+
+  // A call into the C costs far more than the move that it makes. So however many loads are tried,
+  // at most one replay is on the C mechanics.
+  claim Dispenser.new.calls.size <= 1
 
   // It follows the steps, and stops at the first load that lasts.
   claim before try_load(on_core, tried, replayed, to_keep) {
