@@ -1,15 +1,21 @@
 // One cash machine: the C mechanics, and books that say where its notes should be.
 //
 // Nothing can be proved about C, so the claims are about the books. Each move is made in both, and
-// then the C counters have to match the books.
+// then the C counters have to match the books. A machine on paper has the same books and no C,
+// which makes it many times faster.
 import ./dispenser { Counts, Dispenser, Feed, Mechanics, Misfeed, Position, Reply }
 import ./notes { Amount, Count, Notes, Slot, max_bundle, no_notes, note_count, slots, value }
+import ./paper { Paper }
 
 // The count in each cassette that the crew swaps in, or none for a slot that they leave alone.
 pub type Refill = [Count?; slots]
 
+pub type Kind = in_c | on_paper
+
+type Works = in_c(Mechanics) | on_paper(Paper)
+
 pub type Machine {
-  mechanics: Mechanics,
+  works: Works,
   pub readonly loaded: Notes = no_notes,  // what the cassettes held after the last refill
   pub readonly counts: Counts = Counts {},
 }
@@ -25,7 +31,14 @@ fn total_in(counts: Counts, slot: Slot) -> Int {
     + counts.paid[slot]
 }
 
-pub fn Machine.new() -> Machine { Machine { mechanics: Mechanics.new() } }
+pub fn Machine.new(kind: Kind = :in_c) -> Machine {
+  match kind {
+    :in_c => Machine { works: :in_c(Mechanics.new()) }
+    :on_paper => Machine { works: :on_paper(Paper.new()) }
+  }
+}
+
+pub spec fn Machine.is_in_c(self) -> Bool { @works is :in_c(_) }
 
 // Whether the machine is between customers.
 pub spec fn Machine.is_idle(self) -> Bool {
@@ -34,7 +47,8 @@ pub spec fn Machine.is_idle(self) -> Bool {
 
 // Whether notes have only moved from the cassettes toward the tray or the bin.
 pub spec fn Machine.has_only_fed_since(self, before: Machine) -> Bool {
-  @loaded == before.loaded
+  @is_in_c() == before.is_in_c()
+    and @loaded == before.loaded
     and @counts.uncollected == before.counts.uncollected
     and @counts.paid == before.counts.paid
     and every slot in 0..slots {
@@ -64,18 +78,29 @@ pub fn Machine.refill(edit self, refill: Refill) {
 
   // Flaws leave with their cassette, so it matters which are swapped even if the counts stay.
   claim before Dispenser.load(_, slot, count) { refill[slot] == count }
+  claim before Paper.swap_cassette(_, slot) { refill[slot] is not none }
   claim every slot in 0..slots {
-    if refill[slot] is some(count) { Dispenser.load(_, slot, count) called }
+    if refill[slot] is some(count) {
+      if @is_in_c() {
+        Dispenser.load(_, slot, count) called
+      } else {
+        Paper.swap_cassette(_, slot) called
+      }
+    }
   }
 
   var cassettes = @counts.cassettes
   for slot in 0..slots {
     count = refill[slot] else continue
-    @mechanics.load(slot, count)
+    match edit @works {
+      :in_c(mechanics) => mechanics.load(slot, count)
+      :on_paper(paper) => paper.swap_cassette(slot)
+    }
+
     cassettes[slot] = count
   }
 
-  @mechanics.settle()
+  if edit @works is :in_c(mechanics) { mechanics.settle() }
   @loaded = cassettes
   @counts = Counts { cassettes }
   @audit()
@@ -86,9 +111,18 @@ pub fn Machine.flaw(edit self, slot: Slot, position: Position, misfeed: Misfeed)
   claim @counts == old @counts and @loaded == old @loaded
 
   // The books know nothing of flaws, so no audit would notice one that went astray.
-  claim Dispenser.flaw.calls.size == 1 and Dispenser.flaw(_, slot, position, misfeed) called
+  claim if @is_in_c() {
+    Dispenser.flaw.calls.size == 1 and Dispenser.flaw(_, slot, position, misfeed) called
+  } else {
+    Paper.flaw.calls.size == 1
+      and Paper.flaw(_, slot, @counts.cassettes[slot], position, misfeed) called
+  }
 
-  @mechanics.flaw(slot, position, misfeed)
+  match edit @works {
+    :in_c(mechanics) => mechanics.flaw(slot, position, misfeed)
+    :on_paper(paper) => paper.flaw(slot, @counts.cassettes[slot], position, misfeed)
+  }
+
   @audit()
 }
 
@@ -106,9 +140,17 @@ pub fn Machine.pick(edit self, slot: Slot) -> Feed {
   }
 
   // A misfeed is only ever what the mechanics reported.
-  claim Dispenser.pick.calls.size == 1 and Dispenser.pick(_, slot) returned result
+  claim if @is_in_c() {
+    Dispenser.pick.calls.size == 1 and Dispenser.pick(_, slot) returned result
+  } else {
+    Paper.feed(_, slot, (old @counts).cassettes[slot]) returned result
+  }
 
-  feed = @mechanics.pick(slot)
+  feed = match edit @works {
+    :in_c(mechanics) => mechanics.pick(slot)
+    :on_paper(paper) => paper.feed(slot, @counts.cassettes[slot])
+  }
+
   match feed {
     :stacked => {
       @counts.cassettes[slot] -= 1
@@ -131,7 +173,7 @@ pub fn Machine.purge(edit self) {
     @counts.rejected[slot] == (old @counts).rejected[slot] + (old @counts).stacker[slot]
   }
 
-  @mechanics.purge()
+  if edit @works is :in_c(mechanics) { mechanics.purge() }
   move_all(edit @counts.stacker, edit @counts.rejected)
   @audit()
 }
@@ -140,20 +182,20 @@ pub fn Machine.present(edit self) {
   proved require @counts.tray == no_notes
   claim @counts == Counts { ..old @counts, stacker: no_notes, tray: (old @counts).stacker }
 
-  @mechanics.present()
+  if edit @works is :in_c(mechanics) { mechanics.present() }
   move_all(edit @counts.stacker, edit @counts.tray)
   @audit()
 }
 
 pub fn Machine.collect(edit self) {
-  @mechanics.collect()
+  if edit @works is :in_c(mechanics) { mechanics.collect() }
   move_all(edit @counts.tray, edit @counts.paid)
   @audit()
 }
 
 // Pulls back a bundle that nobody took.
 pub fn Machine.retract(edit self) {
-  @mechanics.retract()
+  if edit @works is :in_c(mechanics) { mechanics.retract() }
   move_all(edit @counts.tray, edit @counts.uncollected)
   @audit()
 }
@@ -165,11 +207,20 @@ pub fn Machine.run_old_core(edit self, amount: Amount) -> Reply {
   claim if result is :presented { value(@counts.tray) == amount } else { @counts.tray == no_notes }
   claim note_count(@counts.tray) <= max_bundle
 
-  // The reply is the C core's own, to one request for this amount.
-  claim Dispenser.run_old_core.calls.size == 1 and Dispenser.run_old_core(_, amount) returned result
+  // The reply is the old core's own, to one request for this amount.
+  claim if @is_in_c() {
+    Dispenser.run_old_core.calls.size == 1 and Dispenser.run_old_core(_, amount) returned result
+  } else {
+    Paper.run_old_core.calls.size == 1 and Paper.run_old_core(_, _, amount) returned result
+  }
 
-  reply = @mechanics.run_old_core(amount)
-  counters = @mechanics.counts()
+  var counters = @counts
+  reply = match edit @works {
+    :in_c(mechanics) => mechanics.run_old_core(amount)
+    :on_paper(paper) => paper.run_old_core(edit counters, amount)
+  }
+
+  if @works is :in_c(mechanics) { counters = mechanics.counts() }
   owed = if reply is :presented { amount } else { 0 }
   if value(counters.tray) != owed or note_count(counters.tray) > max_bundle {
     panic("the old core presented {counters.tray} for {owed} pesos")
@@ -193,7 +244,8 @@ fn move_all(edit from: Notes, edit to: Notes) {
 }
 
 fn Machine.audit(self) {
-  counters = @mechanics.counts()
+  :in_c(mechanics) = @works else return
+  counters = mechanics.counts()
   if counters != @counts {
     panic("the C module counts {counters}, but the books have {@counts}")
   }

@@ -97,6 +97,7 @@ pub fn bundles_differ(served: Both<Service>) -> Bool {
 
 pub type Shadow { older: Machine, newer: Machine }
   claim @older.is_idle() and @newer.is_idle()
+  claim @older.is_in_c() and @newer.is_in_c()
 
 pub fn Shadow.new() -> Shadow { Shadow { older: Machine.new(), newer: Machine.new() } }
 

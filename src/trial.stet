@@ -5,8 +5,9 @@ import ./loads { Load, edited, is_edit_of }
 import ./machine { Machine }
 import ./notes {
   Amount, Count, Notes, Slot, SlotSet, cassette_capacity, max_bundle, no_notes, note_count, pays,
-  pesos, slots, value,
+  slots, value,
 }
+import ./paper { old_choice }
 import ./shadow { Core, Service, serve }
 
 // The fewest notes that a withdrawal may leave in a cassette.
@@ -160,17 +161,6 @@ fn wanting_cassettes(core: Core, amount: Amount, service: Service) -> SlotSet? {
   var is_wanting = [false; slots]
   for slot in 0..slots { is_wanting[slot] = left[slot] < bundle[slot] }
   if is_wanting.has(true) { is_wanting } else { none }
-}
-
-// The bundle that legacy/core.c would plan. The C only answers by dispensing, so it can't be asked.
-fn old_choice(amount: Amount, stock: Notes) -> Notes? {
-  var bundle = no_notes, owed: Int = amount
-  for slot in reverse 0..slots {
-    bundle[slot] = min(owed / pesos[slot], stock[slot])
-    owed -= bundle[slot] * pesos[slot]
-  }
-
-  if owed == 0 and note_count(bundle) <= max_bundle { bundle } else { none }
 }
 
 fn Usage.add(edit self, when: Str, service: Service) {
