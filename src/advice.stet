@@ -2,6 +2,7 @@
 import ./dispenser { Dispenser }
 import ./journal { Entry }
 import ./loads { Load, has_notes_for, is_ever_loaded }
+import ./machine { Kind }
 import ./notes { Slot, SlotSet, pesos, slots }
 import ./shadow { Core }
 import ./trial { Reserve, Shortfall, Trial, Usage, try_load }
@@ -39,22 +40,43 @@ pub fn advise(core: Core, first: Load, entries: [Entry], reserve: Reserve) -> Ad
   // at most one replay is on the C mechanics.
   claim Dispenser.new.calls.size <= 1
 
+  // The load is the search's, and what's said of it is what that replay showed.
+  claim search(core, first, _, reserve) returned result
+  claim before search(_, _, searched, _) { identical(searched, entries) }
+  claim last try_load(kind, on_core, tried, replayed, to_keep) returned outcome
+    and (kind, on_core, tried, to_keep) == (Kind.in_c, core, result.load, reserve)
+    and identical(replayed, entries)
+    and outcome == result.trial
+
+  advice = search(core, first, entries, reserve)
+  trial = try_load(:in_c, core, advice.load, entries, reserve)
+  if trial != advice.trial {
+    panic("the C module and its model on paper disagree about a load")
+  }
+
+  advice
+}
+
+fn search(core: Core, first: Load, entries: [Entry], reserve: Reserve) -> Advice {
+  proved require is_in_straps(first, first)
+  claim Dispenser.new never called
+
   // It follows the steps, and stops at the first load that lasts.
-  claim before try_load(on_core, tried, replayed, to_keep) {
+  claim before try_load(_, on_core, tried, replayed, to_keep) {
     on_core == core
       and identical(replayed, entries)
       and to_keep == reserve
       and if try_load never called {
         tried == first
       } else {
-        last try_load(_, earlier, _, _) returned outcome
+        last try_load(_, _, earlier, _, _) returned outcome
           and outcome is :fell_short(shortfall)
           and is_next_step(tried, earlier, shortfall.is_short)
       }
   }
 
   // The load is the one that was tried, and it only gives up once every note is at 9900.
-  claim last try_load(_, tried, _, _) returned outcome
+  claim last try_load(_, _, tried, _, _) returned outcome
     and tried == result.load
     and outcome == result.trial
   claim is_in_straps(result.load, first) and result.reserve == reserve
@@ -65,7 +87,7 @@ pub fn advise(core: Core, first: Load, entries: [Entry], reserve: Reserve) -> Ad
     decreases room_in(load)
 
     // A larger load changes the core's earlier choices too, so each trial is from the start.
-    trial = try_load(core, load, entries, reserve)
+    trial = try_load(:on_paper, core, load, entries, reserve)
     :fell_short(shortfall) = trial else return Advice { load, reserve, trial }
     load = next_load(load, shortfall.is_short) else return Advice { load, reserve, trial }
   }

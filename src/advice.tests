@@ -1,4 +1,7 @@
 // Notes are listed as [20s, 50s, 100s, 200s, 500s, 1000s].
+import sim
+import tasks
+import ./journal { Journal }
 
 const large_notes: SlotSet = [false, false, false, false, true, true]
 
@@ -18,3 +21,14 @@ expect next_load([9900, none, none, none, 9900, 9900], large_notes) is none
 
 expect describe_shortfall(Shortfall { when: "2027-01-04 13:29", is_short: large_notes }, 40)
   == "no load found: 500s fall below 40 at 2027-01-04 13:29\n"
+
+test "no advice is given if the C does something else than was worked out on paper" {
+  var journal = Journal.new()
+  journal.add_line("2027-01-04 08:00 refill 1x500")
+  journal.add_line("2027-01-04 08:01 withdraw 500")
+  sim.allow_panics(1)
+  expect tasks.isolated(() => {
+    Dispenser.run_old_core.answer_next(:refused(:misfeeds))
+    _ = advise(:older, [none, none, none, none, 100, none], journal.entries, 40)
+  }) fails tasks.StopReport { reason: :panic, .. }
+}

@@ -1,8 +1,9 @@
 // Replays a journal on one core alone, to see whether a load lasts.
 import ./choice { choose }
+import ./dispenser { Dispenser }
 import ./journal { Entry }
 import ./loads { Load, edited, is_edit_of }
-import ./machine { Machine }
+import ./machine { Kind, Machine }
 import ./notes {
   Amount, Count, Notes, Slot, SlotSet, cassette_capacity, max_bundle, no_notes, note_count, pays,
   slots, value,
@@ -28,9 +29,10 @@ pub data Shortfall { when: Text, is_short: SlotSet }
 
 // It stops when a cassette falls below the reserve, since nothing after that could make the load
 // last. It plays on past a refusal, which only decides the trial of a load that keeps the reserve.
-pub fn try_load(core: Core, load: Load, entries: [Entry], reserve: Reserve) -> Trial {
+pub fn try_load(kind: Kind, core: Core, load: Load, entries: [Entry], reserve: Reserve) -> Trial {
   // One machine gets each entry once, in order, with its refills edited as `--load` edits them.
-  claim Machine.new.calls.size == 1
+  claim Machine.new.calls.size == 1 and Machine.new(kind) called
+  claim Dispenser.new.calls.size == if kind is :in_c { 1 } else { 0 }
   claim before Machine.refill(_, given) {
     entries.get(events_played())?.event is some(:refill(written))
       and is_edit_of(given, written, load)
@@ -85,7 +87,7 @@ pub fn try_load(core: Core, load: Load, entries: [Entry], reserve: Reserve) -> T
       and when == entry.when
   }
 
-  var machine = Machine.new(), usage = Usage {}
+  var machine = Machine.new(kind), usage = Usage {}
   var first_want: Shortfall? = none
   for at, entry in entries {
     invariant events_played() == at and has_lasted_so_far(reserve) and usage.is_true_so_far()

@@ -1,14 +1,17 @@
 // Notes are listed as [20s, 50s, 100s, 200s, 500s, 1000s].
 import ./journal { Journal }
 
-// Tries 100 of each note, on events that are a minute apart from 08:00.
+// Tries 100 of each note, in C and on paper, on events that are a minute apart from 08:00.
 fn try_hundreds(core: Core, events: [Str], reserve: Reserve = 40) -> Trial {
   var journal = Journal.new()
   for minute, event in events {
     journal.add_line("2027-01-04 08:{minute.zero_pad(2)} {event}")
   }
 
-  try_load(core, [100, 100, 100, 100, 100, 100], journal.entries, reserve)
+  hundreds: Load = [100; 6]
+  trial = try_load(:in_c, core, hundreds, journal.entries, reserve)
+  expect try_load(:on_paper, core, hundreds, journal.entries, reserve) == trial
+  trial
 }
 
 fn at(minute: Int) -> Text { "2027-01-04 08:{minute.zero_pad(2)}" }
