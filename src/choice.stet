@@ -68,7 +68,8 @@ pub fn choose(amount: Int, stock: Notes, room: Room) -> Notes? {
 
   // Every note is a multiple of 10, and the search would be slow to find that out.
   if amount < 0 or amount % 10 != 0 { return none }
-  search = Search { amount, stock, room, prices: prices_for(stock) }
+  prices = prices_for(stock)
+  search = Search { amount, stock, room, prices, rates: rates_for(prices, stock) }
   search.improve(none, Priced { notes: no_notes, cost: 0 }, slots)?.notes
 }
 
@@ -104,8 +105,40 @@ fn prices_for(stock: Notes) -> Prices {
   ]
 }
 
-type Search { amount: Int, stock: Notes, room: Room, prices: Prices }
-  claim @prices == prices_for(@stock)
+// For each slot, the least that 1000 pesos cost in one kind of note, of those in stock that are no
+// larger than its own. It's none if they've all run out.
+type Rates = [i128?; slots]
+
+const per_thousand: [Int; slots] = [50, 20, 10, 5, 2, 1]
+
+fn rates_for(prices: Prices, stock: Notes) -> Rates {
+  claim are_floors(result, prices, stock)
+
+  var rates: Rates = [none; slots], lowest: i128? = none
+  for slot in 0..slots {
+    if stock[slot] > 0 {
+      rate = prices[slot] * per_thousand[slot]
+      lowest = min(lowest else rate, rate)
+    }
+
+    rates[slot] = lowest
+  }
+
+  rates
+}
+
+spec fn are_floors(rates: Rates, prices: Prices, stock: Notes) -> Bool {
+  every slot in 0..slots {
+    every smaller in 0..=slot {
+      if stock[smaller] > 0 {
+        rates[slot] is some(rate) and rate * pesos[smaller] <= 1000 * prices[smaller]
+      }
+    }
+  }
+}
+
+type Search { amount: Int, stock: Notes, room: Room, prices: Prices, rates: Rates }
+  claim @prices == prices_for(@stock) and are_floors(@rates, @prices, @stock)
 
 // The search keeps a running cost, since adding it up at each step would take most of its time.
 type Priced { notes: Notes, cost: i128 }
@@ -175,6 +208,10 @@ fn Search.improve(self, best: Priced?, start: Priced, open: Int) -> Priced? {
   slot = open - 1
   room = @room - note_count(start.notes)
   if owed > room * pesos[slot] { return best }
+
+  // What's owed can't be paid for less than the lowest rate.
+  rate = @rates[slot] else return best
+  if best is some(bundle) and 1000 * (bundle.cost - start.cost) <= owed * rate { return best }
 
   var found = best
   for count in reverse 0..min(owed / pesos[slot], min(room, @stock[slot])) + 1 {
