@@ -38,10 +38,19 @@ END
 {
   echo '2027-01-04 08:00 refill 1x1000'
   withdrawals 248 40000 2027-01-04
-} | "$PROGRAM" --advise --reserve 10 > out
+} > journal
+"$PROGRAM" --advise --reserve 10 journal > out
 cmp - out <<END
-old  no load found: 1000s fall below 10 at 2027-01-04 12:08
-new  no load found: 1000s fall below 10 at 2027-01-04 12:08
+old  no load found: too few 1000s for a customer at 2027-01-04 12:08
+new  no load found: too few 1000s for a customer at 2027-01-04 12:08
+END
+
+# A real fall counts ahead of that refusal.
+echo '2027-01-04 12:09 withdraw 15000' >> journal
+"$PROGRAM" --advise --reserve 10 journal > out
+cmp - out <<END
+old  no load found: 1000s fall below 10 at 2027-01-04 12:09
+new  no load found: 1000s fall below 10 at 2027-01-04 12:09
 END
 
 # Each core's advice for a week of busy days lasts when it's pasted after --load.
