@@ -1,10 +1,13 @@
 // These tests run the real main, and the real C, on a simulated machine.
 import server/scenarios { CommandResult, run_command, start_command }
+import ./advice { Advice }
 import ./dispenser { Misfeed }
 import ./model { Few, Near, faces }
 import ./model_advice { Happening, model_advice, time_of }
 import ./model_report { ModelReport }
 import ./notes { Count, Slot }
+import ./shadow { Core }
+import ./trial { try_load }
 
 const morning: Str = embed "../examples/morning.txt"
 const morning_summary: Str = embed "../test/morning.summary"
@@ -1025,4 +1028,61 @@ fn bundles_presented(summary: Str, core: Str) -> Int {
   counts =
     (summary.cut_text("bundles presented").1 else panic("there are no totals")).words().list()
   counts[if core == "old" { 0 } else { 1 }].to_int() else panic("a total is a number")
+}
+
+// What one core's loaded cassettes have left, by note, in each table of `report`.
+fn counts_left(report: Str, core: Core) -> List<(Text, Int)> {
+  var counts = List<(Text, Int)>()
+  for line in report.lines() {
+    [note, label, loaded, _, _, _, left, _, ..] = line.words().list() else continue
+    if label == core.label and loaded.to_int() is some(count) and count > 0 {
+      counts.push(("{note}s", left.to_int() else panic("a count is a number")))
+    }
+  }
+
+  counts
+}
+
+// The words are the same for any load that's turned down, and 9900 notes take too long to use up.
+test "what's said of a load that's turned down is what --load shows" (
+  first: Slot,
+  others: [Bool?; 6],
+  steps: HeavySteps,
+  reserve: SmallReserve,
+) with scenarios {
+  core = each(Core.all)
+
+  // Every note is loaded once, so that `--load` can list them all.
+  opening: List<Happening> = [:refill([true; 6]), :refill([false; 6])]
+  text = journal_of(opening + happenings_in(first, others, steps))
+  var events = Journal.new()
+  for line in text.lines() { events.add_line(line) }
+  load: Load = [100; 6]
+  trial = try_load(:on_paper, core, load, events.entries, reserve)
+  said = Advice { load, reserve, trial }.describe(core).cut_text("no load found: ").1 else return
+  when = said.trim().last_bytes(16)
+  with_tool(() => {
+    args = "--load {faces.map(face => "100x{face}").join(",")}"
+    match said.words().list() {
+      [note, "fall", "below", ..] => {
+        so_far = text.lines().filter(line => line.first_bytes(16) <= when).join("\n")
+        report = run_command("--summary {args}", input: so_far).stdout
+        fallen = counts_left(report, core).filter(((_, left)) => left < reserve)
+        expect fallen.first() is some((smallest, _)) and smallest == note
+      }
+      ["too", "few", note, ..] => {
+        report = run_command(args, input: text).stdout
+        expect counts_left(report, core).all(((_, left)) => left >= reserve)
+        description = (report.cut_text("{when} withdraw").1 else "").cut_text("\n\n").0
+        account = (description.cut_text("{core.label}  ").1 else "").cut('\n').0
+        expect account.starts_with("refused")
+        left = (account.cut_text("; left ").1 else "").words().list()
+        expect left.any(item => {
+          (count, face) = item.cut('x')
+          "{face else ""}s" == note and count.to_int() is some(notes) and notes < 40
+        })
+      }
+      else => panic("no reason was given")
+    }
+  })
 }
