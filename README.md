@@ -61,7 +61,9 @@ A load lasts if no withdrawal leaves one of that core's cassettes with fewer not
 
 This advises loads that keep 150 notes in each cassette, in place of 40, and "no load found" gives that number. It's any whole number from 1 to 9900, for every note and both cores. Exactly the reserve is enough. Above 100, even an unused note may get more than one strap. It exits with 2 for any other value, or if `--reserve` is given twice or without `--advise`.
 
-**Below 40, a cassette can keep its reserve and still have too few notes for a customer.** Such a load isn't advised. If a replay keeps the reserve to the journal's end, but refuses somebody whom that core would have paid from full cassettes, step 3 takes the first such refusal as the shortfall, and adds to the cassettes that had too few notes for it. If every note is already at 9900, "no load found" gives the smallest of those and the time of the refusal, in its usual words.
+**Below 40, a cassette can keep its reserve and still have too few notes for a customer.** Such a load isn't advised. If a replay keeps the reserve to the journal's end, but refuses somebody whom that core would have paid from full cassettes, step 3 takes the first such refusal as the shortfall, and adds to the cassettes that had too few notes for it. If every note is already at 9900, "no load found" gives the smallest of those and the time of the refusal. If a cassette does fall below the reserve, even later, it reports that fall instead.
+
+    old  no load found: too few 1000s for a customer at 2027-01-04 12:08
 
 ## The journal
 Each line is a date, a time and an event, in order of time, and ends in LF or CR LF. `#` starts a comment. The machines start empty.

@@ -157,7 +157,12 @@ fn describe_load(load: Load, usage: Usage) -> Text {
 
 fn describe_shortfall(shortfall: Shortfall, reserve: Reserve) -> Text {
   smallest = shortfall.is_short.find(true) else panic("a shortfall has a short cassette")
-  "no load found: {pesos[smallest]}s fall below {reserve} at {shortfall.when}\n"
+  reason = match shortfall.cause {
+    :fall => "{pesos[smallest]}s fall below {reserve}"
+    :refusal => "too few {pesos[smallest]}s for a customer"
+  }
+
+  "no load found: {reason} at {shortfall.when}\n"
 }
 
 // The rest is what the claims hold the code to.

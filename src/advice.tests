@@ -2,6 +2,7 @@
 import sim
 import tasks
 import ./journal { Journal }
+import ./trial { Cause }
 
 const large_notes: SlotSet = [false, false, false, false, true, true]
 
@@ -19,8 +20,14 @@ test "if all that fell short are full, a strap is added to every other note with
 
 expect next_load([9900, none, none, none, 9900, 9900], large_notes) is none
 
-expect describe_shortfall(Shortfall { when: "2027-01-04 13:29", is_short: large_notes }, 40)
-  == "no load found: 500s fall below 40 at 2027-01-04 13:29\n"
+test "no load found names the cause, and the smallest note that was short" {
+  (cause, reason) =
+    each((Cause.fall, "500s fall below 10"), (Cause.refusal, "too few 500s for a customer"))
+  expect describe_shortfall(
+    Shortfall { cause, when: "2027-01-04 13:29", is_short: large_notes },
+    10,
+  ) == "no load found: {reason} at 2027-01-04 13:29\n"
+}
 
 test "no advice is given if the C does something else than was worked out on paper" {
   var journal = Journal.new()

@@ -25,7 +25,8 @@ pub data LowPoint { count: Count, when: Text }
 
 // The first withdrawal to leave a cassette below the reserve, and each one that it left so. Failing
 // that, it's the first to be refused for want of fuller cassettes, and each one that had too few.
-pub data Shortfall { when: Text, is_short: SlotSet }
+pub data Shortfall { cause: Cause, when: Text, is_short: SlotSet }
+pub type Cause = fall | refusal
 
 // It stops when a cassette falls below the reserve, since nothing after that could make the load
 // last. It plays on past a refusal, which only decides the trial of a load that keeps the reserve.
@@ -51,7 +52,12 @@ pub fn try_load(kind: Kind, core: Core, load: Load, entries: [Entry], reserve: R
     events_played() == entries.size and has_lasted_so_far(reserve)
   }
 
-  // If any did, the shortfall is a true account of the first.
+  // A fall is reported if there was one, and only then.
+  claim if result is :fell_short(shortfall) {
+    (shortfall.cause is :fall) == not has_lasted_so_far(reserve)
+  }
+
+  // It's a true account of the first withdrawal that left a cassette short.
   claim before serve(_, _, _) { has_lasted_so_far(reserve) }
   claim if result is :fell_short(shortfall) and not has_lasted_so_far(reserve) {
     last serve returned service
@@ -92,7 +98,10 @@ pub fn try_load(kind: Kind, core: Core, load: Load, entries: [Entry], reserve: R
   for at, entry in entries {
     invariant events_played() == at and has_lasted_so_far(reserve) and usage.is_true_so_far()
     invariant if first_want is some(want) {
-      reserve < 40 and want.is_short.has(true) and has_refused_a_payable_amount()
+      want.cause is :refusal
+        and reserve < 40
+        and want.is_short.has(true)
+        and has_refused_a_payable_amount()
     }
 
     match entry.event {
@@ -101,11 +110,14 @@ pub fn try_load(kind: Kind, core: Core, load: Load, entries: [Entry], reserve: R
       :withdraw(withdrawal) => {
         service = serve(edit machine, core, withdrawal)
         is_short = short_cassettes(service, reserve)
-        if is_short.has(true) { return :fell_short(Shortfall { when: entry.when, is_short }) }
+        if is_short.has(true) {
+          return :fell_short(Shortfall { cause: :fall, when: entry.when, is_short })
+        }
+
         usage.add(entry.when, service)
         if first_want is none
             and wanting_cassettes(core, withdrawal.amount, service) is some(wanting) {
-          first_want = Shortfall { when: entry.when, is_short: wanting }
+          first_want = Shortfall { cause: :refusal, when: entry.when, is_short: wanting }
         }
       }
     }

@@ -23,8 +23,12 @@ fn thousands(count: Count, minute: Int, refused: Int = 0) -> Trial {
   :lasted(usage)
 }
 
-fn short_of_thousands(minute: Int) -> Trial {
-  :fell_short(Shortfall { when: at(minute), is_short: [false, false, false, false, false, true] })
+fn short_of_thousands(minute: Int, cause: Cause = :fall) -> Trial {
+  :fell_short(Shortfall {
+    cause,
+    when: at(minute),
+    is_short: [false, false, false, false, false, true],
+  })
 }
 
 test "exactly 40 notes are enough, and 39 aren't" {
@@ -98,8 +102,11 @@ test "a shortfall has every cassette that its withdrawal left below 40" {
     "withdraw 20000",
     "withdraw 1500",
   ]
-  expect try_hundreds(each(Core.all), events)
-    == :fell_short(Shortfall { when: at(8), is_short: [false, false, false, false, true, true] })
+  expect try_hundreds(each(Core.all), events) == :fell_short(Shortfall {
+    cause: :fall,
+    when: at(8),
+    is_short: [false, false, false, false, true, true],
+  })
 }
 
 // These leave 20 of the 1000s, at 08:02.
@@ -107,7 +114,7 @@ const down_to_20: List<Str> = ["refill 1x1000", "withdraw 40000", "withdraw 4000
 
 test "a load that keeps the reserve doesn't last if fuller cassettes would have paid somebody" {
   events = down_to_20 + ["withdraw 21000", "withdraw 22000", "refill 1x1000", "withdraw 1000"]
-  expect try_hundreds(each(Core.all), events, 10) == short_of_thousands(3)
+  expect try_hundreds(each(Core.all), events, 10) == short_of_thousands(3, :refusal)
 }
 
 test "a cassette that falls below the reserve counts ahead of an earlier refusal" {
@@ -117,12 +124,12 @@ test "a cassette that falls below the reserve counts ahead of an earlier refusal
 
 test "a refusal counts if it's a misfeed that left too few notes" {
   events = down_to_20 + ["misfeed 1000 skew", "withdraw 20000"]
-  expect try_hundreds(each(Core.all), events, 10) == short_of_thousands(4)
+  expect try_hundreds(each(Core.all), events, 10) == short_of_thousands(4, :refusal)
 }
 
 test "a refusal is put down to just the cassettes that had too few notes for it" {
   events = down_to_20 + ["refill 1x20", "withdraw 800", "withdraw 800", "withdraw 21020"]
-  expect try_hundreds(each(Core.all), events, 10) == short_of_thousands(6)
+  expect try_hundreds(each(Core.all), events, 10) == short_of_thousands(6, :refusal)
 }
 
 test "a load still lasts if it only refuses what full cassettes would" {
@@ -138,8 +145,11 @@ test "the old core's needless refusal only counts if full cassettes would have a
   odd_500s: List<Str> = [
     "refill 1x200 1x500", "withdraw 20000", "withdraw 20000", "withdraw 500", "withdraw 10000",
   ]
-  expect try_hundreds(:older, odd_500s, 10)
-    == :fell_short(Shortfall { when: at(4), is_short: [false, false, false, false, true, false] })
+  expect try_hundreds(:older, odd_500s, 10) == :fell_short(Shortfall {
+    cause: :refusal,
+    when: at(4),
+    is_short: [false, false, false, false, true, false],
+  })
 }
 
 test "the old core's third misfeed isn't put down to the load" {
