@@ -816,6 +816,71 @@ test "a small reserve isn't kept by turning a customer away" with scenarios {
   )
 }
 
+fn for_both_cores(advised: Str) -> Text { "old  {advised}\nnew  {advised}" }
+
+test "a note that's loaded after the last withdrawal still holds the reserve" with scenarios {
+  expect_output(
+    "--advise --reserve 150",
+    """
+      2027-01-04 08:00 refill 1x500
+      2027-01-04 08:01 withdraw 500
+      2027-01-04 08:02 refill 1x200
+      """,
+    for_both_cores("""
+      load 200x200,200x500: 140000 pesos, 0 refused
+        200s unused
+        500s lowest 199 at 2027-01-04 08:01
+      """),
+  )
+}
+
+test "exactly the reserve is enough for a note that's taken out before any withdrawal"
+    with scenarios {
+  expect_output(
+    "--advise --reserve 200",
+    """
+      2027-01-04 08:00 refill 1x50 1x500
+      2027-01-04 08:01 refill 0x50
+      2027-01-04 08:02 withdraw 500
+      2027-01-04 08:03 withdraw 1000
+      """,
+    for_both_cores("""
+      load 200x50,300x500: 160000 pesos, 0 refused
+        50s unused
+        500s lowest 297 at 2027-01-04 08:03
+      """),
+  )
+}
+
+test "a note that only a refused withdrawal meets is advised by the steps" with scenarios {
+  expect_output(
+    "--advise --reserve 200",
+    """
+      2027-01-04 08:00 refill 1x500
+      2027-01-04 08:01 withdraw 500
+      2027-01-04 08:02 refill 1x200
+      2027-01-04 08:03 withdraw 105
+      """,
+    for_both_cores("""
+      load 200x200,300x500: 190000 pesos, 1 refused
+        200s unused
+        500s lowest 299 at 2027-01-04 08:01
+      """),
+  )
+}
+
+test "a journal with no withdrawal gets the reserve of each note, in whole straps" with scenarios {
+  expect_output(
+    "--advise --reserve 9801",
+    "2027-01-04 08:00 refill 1x100 1x1000",
+    for_both_cores("""
+      load 9900x100,9900x1000: 10890000 pesos, 0 refused
+        100s unused
+        1000s unused
+      """),
+  )
+}
+
 test "a wrong --reserve is reported before the journal is read" with scenarios {
   (args, message) = each(
     ("--advise --reserve 0", "must be 1 to 9900"),

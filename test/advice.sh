@@ -53,6 +53,21 @@ old  no load found: 1000s fall below 10 at 2027-01-04 12:09
 new  no load found: 1000s fall below 10 at 2027-01-04 12:09
 END
 
+# The 20s come after the last withdrawal, so they don't grow with the 500s.
+{
+  echo '2027-01-04 08:00 refill 1x500 1x1000'
+  withdrawals 246 40000 2027-01-04
+  for minute in 07 08 09 10; do echo "2027-01-04 12:$minute withdraw 20000"; done
+  echo '2027-01-04 12:11 refill 1x20'
+} | "$PROGRAM" --advise > out
+cmp - out <<END
+old  no load found: 1000s fall below 40 at 2027-01-04 12:08
+new  load 100x20,200x500,9900x1000: 10002000 pesos, 0 refused
+  20s unused
+  500s lowest 80 at 2027-01-04 12:10
+  1000s lowest 40 at 2027-01-04 12:09
+END
+
 # Each core's advice for a week of busy days lasts when it's pasted after --load.
 awk -v days=7 -f "$(dirname "$0")/../examples/busy_days.awk" > journal
 for reserve in 1 40 150; do
