@@ -1,7 +1,7 @@
 // Finds a standing load that would have lasted, by the steps that the operator would take by hand.
 import ./dispenser { Dispenser }
 import ./journal { Entry }
-import ./loads { Load, has_notes_for, is_ever_loaded }
+import ./loads { Load, has_notes_for, is_ever_loaded, is_met }
 import ./machine { Kind }
 import ./notes { Slot, SlotSet, pesos, slots }
 import ./shadow { Core }
@@ -39,6 +39,15 @@ pub fn advise(core: Core, first: Load, entries: [Entry], reserve: Reserve) -> Ad
   // A call into the C costs far more than the move that it makes. So however many loads are tried,
   // at most one replay is on the C mechanics.
   claim Dispenser.new.calls.size <= 1
+
+  // No advised count is below the reserve, and no strap is spent on a note that nobody could get.
+  claim if result.trial is :lasted(_) {
+    every slot in 0..slots {
+      if result.load[slot] is some(count) {
+        count >= reserve and (is_met(slot, entries) or count - 100 < reserve)
+      }
+    }
+  }
 
   // The load is the search's, and what's said of it is what that replay showed.
   claim search(core, first, _, reserve) returned result

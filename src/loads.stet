@@ -74,3 +74,17 @@ pub spec fn is_edit_of(given: Refill, written: Refill, load: Load) -> Bool {
     given[slot] == if is_kept { written[slot] } else { load[slot] }
   }
 }
+
+// Whether the note is ever in the machine during a withdrawal.
+pub spec fn is_met(slot: Slot, entries: [Entry]) -> Bool {
+  latest = entries.last() else return false
+  earlier = entries[..entries.size - 1]
+  is_met(slot, earlier) or (latest.event is :withdraw(_) and is_left_in(slot, earlier))
+}
+
+// Whether the latest refill to name the note said more than 0.
+pub spec fn is_left_in(slot: Slot, entries: [Entry]) -> Bool {
+  latest = entries.last() else return false
+  if latest.event is :refill(refill) and refill[slot] is some(count) { return count != 0 }
+  is_left_in(slot, entries[..entries.size - 1])
+}

@@ -1067,26 +1067,17 @@ test "an advised load keeps the chosen reserve after --load, and pays as many as
     for core in ["old", "new"] {
       list = advised_list(advised, core)
       summary = run_command("--summary --load {list}", input: journal).stdout
-      for section in summary.split_text("\n\n") {
-        // A note that's first loaded after the last withdrawal keeps its one strap.
-        is_unvisited =
-          section.starts_with("At the end") and not has_withdrawal_since_refill(journal)
-        for line in section.lines() {
-          [_, label, loaded, _, _, _, left, ran_out, ..] = line.words().list() else continue
-          if label != core or (is_unvisited and loaded == "100") { continue }
-          expect ran_out == "-"
-            and (loaded == "0" or left.to_int() is some(count) and count >= reserve)
-        }
+      for line in summary.lines() {
+        [_, label, loaded, _, _, _, left, ran_out, ..] = line.words().list() else continue
+        if label != core { continue }
+        expect ran_out == "-"
+          and (loaded == "0" or left.to_int() is some(count) and count >= reserve)
       }
 
       with_full = run_command("--summary --load {filled_up(list)}", input: journal).stdout
       expect bundles_presented(summary, core) >= bundles_presented(with_full, core)
     }
   })
-}
-
-fn has_withdrawal_since_refill(journal: Str) -> Bool {
-  journal.split_text("refill").last() is some(rest) and rest.contains("withdraw")
 }
 
 fn bundles_presented(summary: Str, core: Str) -> Int {

@@ -11,6 +11,7 @@ pub fn time_of(minute: Int) -> Text { "2027-01-04 09:{minute.zero_pad(2)}" }
 
 data Visit {
   when: Text,
+  said: Notes,  // by each cassette's latest refill
   before: Notes,
   after: Notes,
   is_refused: Bool,
@@ -41,7 +42,7 @@ fn visits(core: Str, load: Notes, happenings: [Happening], reserve: Int) -> List
           List<Slot>()
         }
 
-        seen.push(Visit { when: time_of(minute), before, after, is_refused, short, wanting })
+        seen.push(Visit { when: time_of(minute), said, before, after, is_refused, short, wanting })
       }
     }
   }
@@ -82,6 +83,12 @@ pub fn model_advice(core: Str, happenings: [Happening], reserve: Int) -> Text {
     }
 
     seen = visits(core, load, happenings, reserve)
+  }
+
+  for slot in covered {
+    if seen.any(visit => visit.said[slot] > 0) { continue }
+    load[slot] = 100
+    while load[slot] < reserve { load[slot] += 100 }
   }
 
   list = covered.map(slot => "{load[slot]}x{faces[slot]}").join(",")
