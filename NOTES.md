@@ -16,6 +16,7 @@
 10. When I replay an advised load with `--load`, no loaded cassette of that core falls below the reserve that I chose, or 40 notes if I chose none, and it refuses nobody for want of fuller cassettes.
 11. `--load` prints just what the journal would if I had edited its refills by hand.
 12. What "no load found" says is what I see when I replay 9900 of each note with `--load`.
+13. No advised count is below my reserve.
 
 ## Other rules
 - An allowed combination has at most 40 notes, from what's in the cassettes now.
@@ -46,4 +47,4 @@
 - Such a refusal is one for lack of notes, where the same core would pay if each loaded cassette were full of sound notes. It can only happen under a reserve below 40.
 - If a replay keeps the reserve to the journal's end but has such a refusal, the first one counts as its shortfall. The short cassettes are those with too few notes for the bundle that full ones would have paid.
 - A replay for advice ends at the first withdrawal that leaves a cassette below the reserve, so "no load found" doesn't name a smaller note that would fall later.
-- Any withdrawal can leave a cassette short, even a refused one, but a refill can't. So a note that's never in the machine during a withdrawal is advised at 100, whatever the reserve.
+- Any withdrawal can leave a cassette short, even a refused one, but a refill can't.

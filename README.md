@@ -54,6 +54,8 @@ A load lasts if no withdrawal leaves one of that core's cassettes with fewer not
 3. Otherwise stop at the first withdrawal that leaves any cassette below the reserve, and add 100 to each that it leaves so, unless it's at 9900. If those are all at 9900, add 100 to every other note that isn't. Go back to step 2.
 4. If every note is at 9900, no load is found. That names the smallest note that this withdrawal left below the reserve.
 
+A note that's never in the machine during a withdrawal is then advised at the fewest whole straps that hold the reserve, whatever the steps gave it. A cassette is in the machine if its latest refill said more than 0, and a refused withdrawal counts.
+
 "Refused" counts that core's refusals of every kind, under that load. "Lowest" is the fewest notes left by a withdrawal that took from that cassette, at the first time that was reached. "Unused" means that none took from it, even to the bin. It exits with 0 whether or not a load is found, and with 2 if the journal loads nothing, or beside `--load` or `--summary`.
 
 ## Choosing the reserve

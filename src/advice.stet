@@ -1,7 +1,7 @@
 // Finds a standing load that would have lasted, by the steps that the operator would take by hand.
 import ./dispenser { Dispenser }
 import ./journal { Entry }
-import ./loads { Load, has_notes_for, is_ever_loaded, is_met }
+import ./loads { Load, has_notes_for, is_ever_loaded, is_ever_met, is_met }
 import ./machine { Kind }
 import ./notes { Slot, SlotSet, pesos, slots }
 import ./shadow { Core }
@@ -49,15 +49,35 @@ pub fn advise(core: Core, first: Load, entries: [Entry], reserve: Reserve) -> Ad
     }
   }
 
-  // The load is the search's, and what's said of it is what that replay showed.
-  claim search(core, first, _, reserve) returned result
-  claim before search(_, _, searched, _) { identical(searched, entries) }
+  // Every other count is the search's, and so is whether a load is found.
+  claim before search(on_core, from, searched, to_keep) {
+    (on_core, from, to_keep) == (core, first, reserve) and identical(searched, entries)
+  }
+
+  claim last search returned found and found.trial == result.trial and every slot in 0..slots {
+    if is_met(slot, entries) or result.trial is :fell_short(_) {
+      result.load[slot] == found.load[slot]
+    }
+  }
+
+  claim is_in_straps(result.load, first) and result.reserve == reserve
+
+  // What's said of the load is what its replay on the C showed.
   claim last try_load(kind, on_core, tried, replayed, to_keep) returned outcome
     and (kind, on_core, tried, to_keep) == (Kind.in_c, core, result.load, reserve)
     and identical(replayed, entries)
     and outcome == result.trial
 
-  advice = search(core, first, entries, reserve)
+  var advice = search(core, first, entries, reserve)
+  if advice.trial is :lasted(_) {
+    // A replay shows nothing about a note that no withdrawal meets.
+    for slot in 0..slots {
+      if advice.load[slot] is not none and not is_ever_met(slot, entries) {
+        advice.load[slot] = reserve.round_up(strap)
+      }
+    }
+  }
+
   trial = try_load(:in_c, core, advice.load, entries, reserve)
   if trial != advice.trial {
     panic("the C module and its model on paper disagree about a load")

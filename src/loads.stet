@@ -16,6 +16,21 @@ pub fn is_ever_loaded(slot: Slot, entries: [Entry]) -> Bool {
   entries.any(entry => entry.event is :refill(refill) and refill[slot] is some(count) and count > 0)
 }
 
+// Whether this note is in the machine during any withdrawal, even a refused one.
+pub fn is_ever_met(slot: Slot, entries: [Entry]) -> Bool {
+  claim result == is_met(slot, entries)
+
+  var is_in = false, has_met = false
+  for at, entry in entries {
+    invariant is_in == is_left_in(slot, entries[..at]) and has_met == is_met(slot, entries[..at])
+
+    if entry.event is :refill(refill) and refill[slot] is some(count) { is_in = count > 0 }
+    if entry.event is :withdraw(_) and is_in { has_met = true }
+  }
+
+  has_met
+}
+
 // The smallest listed note that `load` could make no difference to.
 pub fn first_never_loaded(load: Load, entries: [Entry]) -> Slot? {
   claim if result is some(slot) { load[slot] is not none and not has_notes_for(slot, entries) }

@@ -2,7 +2,7 @@
 import ./choice { choose }
 import ./dispenser { Dispenser }
 import ./journal { Entry }
-import ./loads { Load, edited, is_edit_of }
+import ./loads { Load, edited, is_edit_of, is_left_in, is_met }
 import ./machine { Kind, Machine }
 import ./notes {
   Amount, Count, Notes, Slot, SlotSet, cassette_capacity, max_bundle, no_notes, note_count, pays,
@@ -52,6 +52,9 @@ pub fn try_load(kind: Kind, core: Core, load: Load, entries: [Entry], reserve: R
     events_played() == entries.size and has_lasted_so_far(reserve)
   }
 
+  // So it has at least the reserve of each note that a withdrawal meets.
+  claim if result is :lasted(_) { holds_reserve_where_met(load, entries, reserve) }
+
   // A fall is reported if there was one, and only then.
   claim if result is :fell_short(shortfall) {
     (shortfall.cause is :fall) == not has_lasted_so_far(reserve)
@@ -97,6 +100,13 @@ pub fn try_load(kind: Kind, core: Core, load: Load, entries: [Entry], reserve: R
   var first_want: Shortfall? = none
   for at, entry in entries {
     invariant events_played() == at and has_lasted_so_far(reserve) and usage.is_true_so_far()
+    invariant holds_reserve_where_met(load, entries[..at], reserve)
+    invariant every slot in 0..slots {
+      if load[slot] is some(count) and count > 0 and is_left_in(slot, entries[..at]) {
+        0 < machine.counts.cassettes[slot] <= count
+      }
+    }
+
     invariant if first_want is some(want) {
       want.cause is :refusal
         and reserve < 40
@@ -211,6 +221,12 @@ spec fn events_played() -> Int {
 spec fn has_lasted_so_far(reserve: Int) -> Bool {
   every serve(_, _, _) returned service {
     every slot in 0..slots { not leaves_short(service, slot, reserve) }
+  }
+}
+
+spec fn holds_reserve_where_met(load: Load, entries: [Entry], reserve: Int) -> Bool {
+  every slot in 0..slots {
+    if load[slot] is some(count) and count > 0 and is_met(slot, entries) { count >= reserve }
   }
 }
 
