@@ -168,6 +168,53 @@ proof fn more_notes_cost_more(fewer: Notes, more: Notes, stock: Notes) {
   }
 }
 
+// The notes that `bundle` adds to `start`, none larger than those in `slot`, cost at least its
+// rate.
+proof fn costs_at_least(search: Search, rate: Int, slot: Slot, start: Notes, bundle: Notes) {
+  require search.rates[slot] is some(lowest) and lowest == rate
+  require completes(bundle, start, slot + 1)
+  require every each_slot in 0..slots {
+    bundle[each_slot] <= search.stock[each_slot] and (each_slot > slot or start[each_slot] == 0)
+  }
+
+  claim (value(bundle) - value(start)) * rate
+    <= 1000 * (exact_cost(bundle, search.stock) - exact_cost(start, search.stock))
+
+  prove every at in 0..slots {
+    added = bundle[at] - start[at]
+    added * pesos[at] * rate
+      <= 1000 * added * (if at <= 2 { 2 } else { 1 }) * share(at, search.stock)
+  } by {
+    cases at
+  }
+}
+
+// Whether `start` would cost at least as much as `best`, even if all that's still owed were paid at
+// the lowest rate of the notes up to `slot`.
+fn Search.is_hopeless(self, best: Priced?, start: Priced, slot: Slot) -> Bool {
+  proved require every at in 0..=slot { start.notes[at] == 0 }
+  proved require start.cost == exact_cost(start.notes, @stock) and value(start.notes) < @amount
+  claim if result {
+    every other: Notes {
+      if @allows(other) and completes(other, start.notes, slot + 1) {
+        best is some(bundle) and bundle.cost <= exact_cost(other, @stock)
+      }
+    }
+  }
+
+  rate = @rates[slot] else return true
+  owed = @amount - value(start.notes)
+  prove every other: Notes {
+    if @allows(other) and completes(other, start.notes, slot + 1) {
+      owed * rate <= 1000 * (exact_cost(other, @stock) - start.cost)
+    }
+  } by {
+    costs_at_least(self, rate, slot, start.notes, other)
+  }
+
+  best is some(bundle) and 1000 * (bundle.cost - start.cost) <= owed * rate
+}
+
 // Tries each way to fill the first `open` slots of `start`, and returns the cheapest of those
 // bundles and `best`. Larger notes are tried first, so a tie goes to the bundle that's found first.
 fn Search.improve(self, best: Priced?, start: Priced, open: Int) -> Priced? {
@@ -208,10 +255,7 @@ fn Search.improve(self, best: Priced?, start: Priced, open: Int) -> Priced? {
   slot = open - 1
   room = @room - note_count(start.notes)
   if owed > room * pesos[slot] { return best }
-
-  // What's owed can't be paid for less than the lowest rate.
-  rate = @rates[slot] else return best
-  if best is some(bundle) and 1000 * (bundle.cost - start.cost) <= owed * rate { return best }
+  if @is_hopeless(best, start, slot) { return best }
 
   var found = best
   for count in reverse 0..min(owed / pesos[slot], min(room, @stock[slot])) + 1 {
