@@ -162,12 +162,6 @@ spec fn completes(bundle: Notes, start: Notes, open: Int) -> Bool {
   }
 }
 
-proof fn more_notes_cost_more(fewer: Notes, more: Notes, stock: Notes) {
-  claim if every slot in 0..slots { fewer[slot] <= more[slot] } {
-    exact_cost(fewer, stock) <= exact_cost(more, stock)
-  }
-}
-
 // The notes that `bundle` adds to `start`, none larger than those in `slot`, cost at least its
 // rate.
 proof fn costs_at_least(search: Search, rate: Int, slot: Slot, start: Notes, bundle: Notes) {
@@ -184,8 +178,6 @@ proof fn costs_at_least(search: Search, rate: Int, slot: Slot, start: Notes, bun
     added = bundle[at] - start[at]
     added * pesos[at] * rate
       <= 1000 * added * (if at <= 2 { 2 } else { 1 }) * share(at, search.stock)
-  } by {
-    cases at
   }
 }
 
@@ -243,8 +235,6 @@ fn Search.improve(self, best: Priced?, start: Priced, open: Int) -> Priced? {
 
   prove every other: Notes {
     if completes(other, start.notes, open) { start.cost <= exact_cost(other, @stock) }
-  } by {
-    more_notes_cost_more(start.notes, other, @stock)
   }
 
   if best is some(bundle) and bundle.cost <= start.cost { return best }

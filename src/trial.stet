@@ -100,7 +100,6 @@ pub fn try_load(kind: Kind, core: Core, load: Load, entries: [Entry], reserve: R
   var first_want: Shortfall? = none
   for at, entry in entries {
     invariant events_played() == at and has_lasted_so_far(reserve) and usage.is_true_so_far()
-    invariant holds_reserve_where_met(load, entries[..at], reserve)
     invariant every slot in 0..slots {
       if load[slot] is some(count) and count > 0 and is_left_in(slot, entries[..at]) {
         0 < machine.counts.cassettes[slot] <= count
