@@ -1,7 +1,7 @@
 # Notes
 
 ## Open questions about the spec
-1. **With a reserve below 40, may an advised load turn customers away?** The ticket's steps would let it. With `--reserve 10`, withdrawals of 20000, 20000 and 15000 leave `100x500` at 20 notes, which keeps the reserve, but only because the third customer is refused. Rule 10 says that nobody is refused for want of fuller cassettes, and the ticket neither repeats that nor withdraws it. So it stands, and the advice there is `200x500`. Wherever the ticket's steps reach a load with no such refusal, that load is the advice. The alternative is to advise the smaller load, and just count the customer under "refused".
+None.
 
 ## Rules that must always hold
 1. The bundle that I'm handed totals exactly what I asked for.
@@ -13,7 +13,7 @@
 7. Both cores get the same withdrawals, flawed notes and refills, and the report hides no difference in what they present, no refusal and no cassette running out.
 8. The new core only sends sound, stacked notes to the bin when a misfeed has left no way to complete the stack.
 9. Every withdrawal ends, in a bundle or a refusal.
-10. When I replay an advised load with `--load`, no loaded cassette of that core falls below the reserve that I chose, or 40 notes if I chose none, and it refuses nobody for want of fuller cassettes.
+10. When I replay an advised load with `--load`, no loaded cassette of that core falls below the reserve that I chose, or 40 notes if I chose none, and at any reserve it refuses nobody for want of fuller cassettes.
 11. `--load` prints just what the journal would if I had edited its refills by hand.
 12. What "no load found" says is what I see when I replay 9900 of each note with `--load`.
 13. No advised count is below my reserve.
@@ -35,9 +35,8 @@
 - After a refill, "loaded" for a cassette that stayed is what it still held, which may differ between the machines.
 - A refill with no withdrawal since the last one prints no table.
 - "Small notes used" counts all that left the cassettes, including rejected and uncollected ones.
-- Times have no zone, may have seconds and a fraction of any length, and are printed as they were written. A time that goes backward is a mistake, even when the clocks change.
+- Times have no zone, may have seconds and a fraction of any length, and are printed as they were written. A time that goes backward is a mistake.
 - Any other line break than LF or CR LF, such as a lone CR, is a mistake inside a line, even in a comment, since it could hide an event.
-- The last line needs no line end.
 - A mistake anywhere in the journal means that no report or advice is printed.
 - An item of `--load` is spelled as in a refill. The list has at least one, with commas between them and no spaces. A second `--load` adds to the list.
 - A reserve may be written with a plus sign or leading zeros.

@@ -47,7 +47,7 @@ This prints only a standing load for each core that would have lasted through th
       500s lowest 160 at 2027-01-04 13:29
       1000s lowest 50 at 2027-01-04 13:29
 
-A load lasts if no withdrawal leaves one of that core's cassettes with fewer notes than the reserve. That's 40, which is one full bundle, unless you choose another. A cassette that isn't loaded yet, or whose latest refill said 0, doesn't count. The advice **needn't be the smallest load that lasts**. It's the one that these steps reach, in straps of 100:
+A load lasts if no withdrawal leaves one of that core's cassettes with fewer notes than the reserve. That's 40, which is one full bundle, unless you choose another. A cassette that isn't loaded yet, or whose latest refill said 0, doesn't count. The advice **needn't be the smallest load that lasts**, and **"no load found" doesn't mean that none exists**, since fewer of one note can spare another. The advice is the load that these steps reach, in straps of 100:
 
 1. Begin with 100 of each note.
 2. Replay the journal from its start. If the load lasts, that's the advice.
@@ -70,6 +70,8 @@ This advises loads that keep 150 notes in each cassette, in place of 40, and "no
 ## The journal
 Each line is a date, a time and an event, in order of time, and ends in LF or CR LF. `#` starts a comment. The machines start empty.
 
+The last line needs no line end. So **a journal that's cut off inside a line may be taken as whole**, as when `withdraw 1500` is cut to `withdraw 15`. Before you join two journals, see that each has its last line end, or the first line of one may be lost in a comment of the other. Times never go backward, so keep one clock through the night when the clocks go back.
+
 | Event | Meaning |
 |-|-|
 | `2027-01-04 08:00 refill 300x100 2000x500` | Swaps in cassettes with these counts, from 0 to 9999, and empties the bin. Other cassettes stay. There's one slot each for 20, 50, 100, 200, 500 and 1000 pesos. |
@@ -80,6 +82,8 @@ Each line is a date, a time and an event, in order of time, and ends in LF or CR
 
 ## How sure is it?
 Nothing is proved about the C. The Stet side keeps books of where every note is, and the proofs are about those. On every run, the C counters are compared with the books after each move that the Stet side makes, and the program stops with a panic if they differ. The old core makes its own moves, so its counts are checked once it has answered.
+
+Calls into the C are slow, so the search for a load replays the journal on paper, which is a copy in Stet of the mechanics and the old core.
 
 For both cores, whether a combination is left is judged at the refusal, after any misfeeds and purges. So there may have been one when the customer arrived.
 
@@ -105,20 +109,24 @@ For both cores, whether a combination is left is judged at the refusal, after an
 
 **Proved of loads and advice,** up to where the advice is put into words. These are about the journal that you gave, and promise nothing for other days:
 - Putting a load into the journal changes just the listed counts above 0 in its refills. Every other count, event and time stays.
-- The search starts from 100 of each note that the journal loads, follows step 3, and ends. It stops at the first load that a replay accepts, and only gives up when every note is at 9900 and that load is turned down too.
+- The search starts from 100 of each note that the journal loads, follows step 3, and ends. It stops at the first load that a replay on paper accepts, and only gives up when every note is at 9900 and that load is turned down too.
+- No advised count is below the reserve. A note that's never in the machine during a withdrawal gets the fewest whole straps that hold it, and every other note gets the count that the search reached.
 - Each replay for advice gives one core each event once and in order, with the refills edited by the same rule as for `--load`.
-- A load is accepted only if no withdrawal in the whole journal left a loaded cassette below the reserve. If any did, the replay ends at the first, and the search is told of that one.
+- A load is accepted only if no withdrawal in the whole journal left a loaded cassette below the reserve. If any did, the replay ends at the first, and the search is told of that one. A load is said to have fallen below the reserve only if it did, and to have had too few for a customer only if it kept the reserve to the end.
 - A load that keeps the reserve is only turned down if the reserve is below 40, and the core refused an amount that full cassettes could make in at most 40 notes. Only the cassettes that were loaded at the time count.
 - Under its advised load, at any reserve, the new core pays every amount that those full cassettes could pay.
 - "Refused" counts every refusal, and "lowest" is the fewest notes left by a withdrawal that took from that cassette. Only a lower count changes its time.
 
 **Checked on every call of the old core:** exact bundles of at most 40 notes, no note returning to a cassette, and no note appearing or vanishing. The replay's proofs rest on this check for the old machine.
 
+**Checked whenever advice is given:** the advised load, or 9900 of each note if none was found, is replayed on the C. The program stops with a panic unless that replay has the same outcome, refusals, low points and times as on paper.
+
 **Only tested:**
 - The C mechanics and the old core, including that their calls return, against a model that follows each note.
+- That a replay on paper does what the C would, for the loads that the search turns down on its way. The two are compared on generated withdrawals, flaws and refills.
 - Reading the journal and giving all of it to the replay, and that the descriptions and tables are printed, in the right places. For these, the whole output is compared with a model's on generated journals.
 - Reading a `--load` list, and that it prints what a journal edited by hand would, on generated journals.
-- The words of the advice, including its pesos and which note "no load found" names. It's compared with a model's on generated journals, which are too short to reach 9900 notes, so that has only a few fixed cases.
+- The words of the advice, including its pesos and which note "no load found" names. It's compared with a model's on generated journals, which are too short to reach 9900 notes, so that has only a few fixed cases. What "no load found" says is also compared with what `--load` shows, on generated journals with 100 of each note.
 - That the search is given the whole journal, the starting load and your `--reserve`, or 40 without one, and that each core's advice is printed under its own name.
 - With a reserve below 40, which refusal turns a load down, which cassettes then get more notes, and whether the old core would have paid from full cassettes.
 - That pasting an advised load after `--load` gives a replay that lasts too, and that the old core then refuses nobody for want of fuller cassettes.
@@ -126,6 +134,16 @@ For both cores, whether a combination is left is judged at the refusal, after an
 - Messages and exit codes, and that no journal makes the program panic.
 - That small notes last longer, and only with the busy days' own load.
 
-A year of busy days, some 370,000 withdrawals, takes about 20 seconds. With six full cassettes, a hard amount takes a millisecond or more, and each misfeed repeats that search.
+A year of busy days, some 370,000 withdrawals, takes about 10 seconds. With six full cassettes, a hard amount can take a millisecond or more, and each misfeed repeats that search.
 
-Advice replays the journal up to 589 times for each core, each time until a cassette falls below the reserve. A year of busy days takes about as long as its report, since nearly every load falls short on the first day. It's slow when the heaviest day comes late: four weeks of busy days and then one with six times the customers took two and a half minutes.
+Advice replays the journal up to 589 times for each core on paper, each time until a cassette falls below the reserve, and then once on the C. `stet build && slow/years.sh` checks that the last four of these take under a minute each:
+
+| Journal of 336 days | `--advise` takes |
+|-|-|
+| Busy days | 9 s |
+| Without the refills of 24 to 27 December | 25 s |
+| With 50s in the first refill only | 7 s |
+| With each withdrawal of 20 December written twice | 14 s |
+| `refill 2000x500` and 300 times `withdraw 7000` each day, at `--reserve 1` | 8 s |
+
+It's still slow when hundreds of loads each fall short only near the end of a long journal, since every replay starts from the beginning. A year of busy days and then one that needs 9900 of all six notes took 80 seconds, and such a time grows in step with the journal's length.
