@@ -1,6 +1,9 @@
 // These tests run the real main, and the real C, on a simulated machine.
 import server/scenarios { CommandResult, run_command, start_command }
 import ./advice { Advice }
+import ./command {
+  expect_failure, expect_output, expect_report_before, with_journal_file, with_tool,
+}
 import ./dispenser { Misfeed }
 import ./model { Few, Near, faces }
 import ./model_advice { Happening, model_advice, time_of }
@@ -12,17 +15,9 @@ import ./trial { try_load }
 const morning: Str = embed "../examples/morning.txt"
 const morning_summary: Str = embed "../test/morning.summary"
 
-// Checks the part of the report that comes before the closing tables.
-fn expect_report(journal: Str, expected: Str) {
-  scenarios.run(main, autostart: false, files: [("journal", journal)], () => {
-    ran = run_command("journal")
-    expect ran.exit_code == 0 and ran.stderr == ""
-    expect ran.stdout.cut_text("\n\nAt the end\n").0 == expected
-  })
-}
-
 test "differing bundles are reported, and a routine withdrawal isn't" with scenarios {
-  expect_report(
+  expect_report_before(
+    :last_counts,
     """
       2027-01-04 08:00 refill 5x100 50x200 50x500
       2027-01-04 09:00 withdraw 500
@@ -37,7 +32,8 @@ test "differing bundles are reported, and a routine withdrawal isn't" with scena
 }
 
 test "each kind of refusal is reported" with scenarios {
-  expect_report(
+  expect_report_before(
+    :last_counts,
     """
       2027-01-04 08:00 refill 50x200 50x500
       2027-01-04 09:00 withdraw 300
@@ -64,7 +60,8 @@ test "each kind of refusal is reported" with scenarios {
 }
 
 test "uncollected cash, misfeeds and running out are reported when the cores agree" with scenarios {
-  expect_report(
+  expect_report_before(
+    :last_counts,
     """
       2027-01-04 08:00 refill 4x50
       2027-01-04 09:00 withdraw 50 uncollected
@@ -88,17 +85,9 @@ test "uncollected cash, misfeeds and running out are reported when the cores agr
   )
 }
 
-// Checks the report and the cassette counts, which come before the totals.
-fn expect_counts(journal: Str, expected: Str) {
-  scenarios.run(main, autostart: false, files: [("journal", journal)], () => {
-    ran = run_command("journal")
-    expect ran.exit_code == 0 and ran.stderr == ""
-    expect ran.stdout.cut_text("\n\nWithdrawals: ").0 == expected
-  })
-}
-
 test "a tie is paid in the larger notes" with scenarios {
-  expect_counts(
+  expect_report_before(
+    :totals,
     """
       2027-01-04 08:00 refill 1200x100 300x200
       2027-01-04 09:00 withdraw 2000
@@ -115,7 +104,8 @@ test "a tie is paid in the larger notes" with scenarios {
 }
 
 test "a tie with five 200s is paid in 500s" with scenarios {
-  expect_counts(
+  expect_report_before(
+    :totals,
     """
       2027-01-04 08:00 refill 127x50 195x100 1015x200 406x500
       2027-01-04 09:00 withdraw 1000
@@ -136,7 +126,8 @@ test "a tie with five 200s is paid in 500s" with scenarios {
 }
 
 test "a tie between large notes goes to the larger" with scenarios {
-  expect_counts(
+  expect_report_before(
+    :totals,
     """
       2027-01-04 08:00 refill 600x500 300x1000
       2027-01-04 09:00 withdraw 1000 uncollected
@@ -157,7 +148,8 @@ test "a tie between large notes goes to the larger" with scenarios {
 }
 
 test "a tie after a misfeed is paid in the larger notes" with scenarios {
-  expect_counts(
+  expect_report_before(
+    :totals,
     """
       2027-01-04 08:00 refill 12x100 4x200
       2027-01-04 09:00 misfeed 200 skew
@@ -179,7 +171,8 @@ test "a tie after a misfeed is paid in the larger notes" with scenarios {
 }
 
 test "a refusal names the larger notes of a tie" with scenarios {
-  expect_counts(
+  expect_report_before(
+    :totals,
     """
       2027-01-04 08:00 refill 9x20 1x50 12x100 3x200
       2027-01-04 09:00 withdraw 260
@@ -204,7 +197,8 @@ test "a refusal names the larger notes of a tie" with scenarios {
 }
 
 test "one more 100 in the cassette breaks the tie" with scenarios {
-  expect_counts(
+  expect_report_before(
+    :totals,
     """
       2027-01-04 08:00 refill 1201x100 300x200
       2027-01-04 09:00 withdraw 2000
@@ -225,7 +219,8 @@ test "one more 100 in the cassette breaks the tie" with scenarios {
 }
 
 test "the largest note wins when it's very slightly cheaper" with scenarios {
-  expect_counts(
+  expect_report_before(
+    :totals,
     """
       2027-01-04 08:00 refill 3550x100 3703x200 3514x500 1882x1000
       2027-01-04 09:00 withdraw 1100
@@ -246,7 +241,8 @@ test "the largest note wins when it's very slightly cheaper" with scenarios {
 }
 
 test "the largest note loses when it's very slightly dearer" with scenarios {
-  expect_counts(
+  expect_report_before(
+    :totals,
     """
       2027-01-04 08:00 refill 2371x100 3077x200 2673x500 1978x1000
       2027-01-04 09:00 withdraw 1100
@@ -271,7 +267,7 @@ test "the largest note loses when it's very slightly dearer" with scenarios {
 }
 
 test "the example's cassette counts and totals" with scenarios {
-  scenarios.run(main, autostart: false, files: [("journal", morning)], () => {
+  with_journal_file(morning, () => {
     expect run_command("--summary journal") == CommandResult { stdout: morning_summary }
   })
 }
@@ -423,11 +419,6 @@ test "a load gives the report of a journal that's edited by hand" (
   })
 }
 
-fn with_tool(scene: fn()) {
-  files = [("journal", "2027-01-04 09:00 withdraw 50\n")]
-  scenarios.run(main, autostart: false, files: files.map(x => (x.0, x.1.bytes)), scene)
-}
-
 test "a mistake is reported by its line, with no report" with scenarios {
   with_tool(() => {
     expect run_command("", input: "2027-01-04 09:00 withdraw 50\n\n2027-01-04 09:01 refill 5x30")
@@ -492,24 +483,10 @@ test "a missing journal, a wrong option and --help" with scenarios {
 }
 
 test "a reader that goes away ends the tool with 141" with scenarios {
-  with_tool(() => {
+  with_journal_file("2027-01-04 09:00 withdraw 50\n", () => {
     process = start_command("journal")
     process.close_output()
     expect process.wait_for_exit(1m) == 141
-  })
-}
-
-// Checks all that the tool prints for a journal on its standard input.
-fn expect_output(args: Str, journal: Str, expected: Str) {
-  with_tool(() => {
-    expect run_command(args, input: journal) == CommandResult { stdout: "{expected}\n" }
-  })
-}
-
-fn expect_failure(args: Str, journal: Str, exit_code: u8, message: Str) {
-  with_tool(() => {
-    expect run_command(args, input: journal)
-      == CommandResult { exit_code, stderr: "which-notes: {message}\n" }
   })
 }
 
