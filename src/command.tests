@@ -2,6 +2,8 @@
 import server/scenarios { CommandResult, run_command }
 import ./main
 
+pub const morning: Str = embed "../examples/morning.txt"
+
 // Runs a scene in which the file named "journal" holds `journal`.
 pub fn with_journal_file(journal: Str, scene: fn()) {
   scenarios.run(main.main, autostart: false, files: [("journal", journal)], scene)

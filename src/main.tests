@@ -1,9 +1,7 @@
 // These tests run the real main, and the real C, on a simulated machine.
 import server/scenarios { CommandResult, run_command, start_command }
 import ./advice { Advice }
-import ./command {
-  expect_failure, expect_output, expect_report_before, with_journal_file, with_tool,
-}
+import ./command { expect_failure, expect_output, morning, with_journal_file, with_tool }
 import ./dispenser { Misfeed }
 import ./model { Few, Near, faces }
 import ./model_advice { Happening, model_advice, time_of }
@@ -11,306 +9,6 @@ import ./model_report { ModelReport }
 import ./notes { Count, Slot }
 import ./shadow { Core }
 import ./trial { try_load }
-
-const morning: Str = embed "../examples/morning.txt"
-const morning_summary: Str = embed "../test/morning.summary"
-
-test "differing bundles are reported, and a routine withdrawal isn't" with scenarios {
-  expect_report_before(
-    :last_counts,
-    """
-      2027-01-04 08:00 refill 5x100 50x200 50x500
-      2027-01-04 09:00 withdraw 500
-      2027-01-04 09:05 withdraw 600
-      """,
-    """
-      2027-01-04 09:05 withdraw 600: bundles differ
-        old  presented 1x500 1x100; left 48x500 50x200 4x100
-        new  presented 3x200; left 49x500 47x200 5x100
-      """,
-  )
-}
-
-test "each kind of refusal is reported" with scenarios {
-  expect_report_before(
-    :last_counts,
-    """
-      2027-01-04 08:00 refill 50x200 50x500
-      2027-01-04 09:00 withdraw 300
-      2027-01-04 09:05 withdraw 600
-      2027-01-04 09:10 misfeed 200 skew
-      2027-01-04 09:10 misfeed 200 skew at 2
-      2027-01-04 09:10 misfeed 200 double at 3
-      2027-01-04 09:15 withdraw 700
-      """,
-    """
-      2027-01-04 09:00 withdraw 300
-        old  refused, no combination exists; left 50x500 50x200
-        new  refused, no combination exists; left 50x500 50x200
-
-      2027-01-04 09:05 withdraw 600
-        old  refused, though it had 3x200; left 50x500 50x200
-        new  presented 3x200; left 50x500 47x200
-
-      2027-01-04 09:15 withdraw 700
-        old  refused, too many misfeeds; rejected 3x500 4x200; left 47x500 46x200
-        new  presented 1x500 1x200; rejected 4x200; left 49x500 42x200
-      """,
-  )
-}
-
-test "uncollected cash, misfeeds and running out are reported when the cores agree" with scenarios {
-  expect_report_before(
-    :last_counts,
-    """
-      2027-01-04 08:00 refill 4x50
-      2027-01-04 09:00 withdraw 50 uncollected
-      2027-01-04 09:01 misfeed 50 skew
-      2027-01-04 09:02 withdraw 50
-      2027-01-04 09:03 withdraw 50
-      """,
-    """
-      2027-01-04 09:00 withdraw 50 uncollected
-        old  presented 1x50; left 3x50
-        new  presented 1x50; left 3x50
-
-      2027-01-04 09:02 withdraw 50
-        old  presented 1x50; rejected 1x50; left 1x50
-        new  presented 1x50; rejected 1x50; left 1x50
-
-      2027-01-04 09:03 withdraw 50
-        old  presented 1x50; ran out of 50s; left nothing
-        new  presented 1x50; ran out of 50s; left nothing
-      """,
-  )
-}
-
-test "a tie is paid in the larger notes" with scenarios {
-  expect_report_before(
-    :totals,
-    """
-      2027-01-04 08:00 refill 1200x100 300x200
-      2027-01-04 09:00 withdraw 2000
-      """,
-    """
-      At the end
-      note  core  loaded  paid  rejected  uncollected  left  ran out
-       100  old     1200     0         0            0  1200  -
-       100  new     1200     0         0            0  1200  -
-       200  old      300    10         0            0   290  -
-       200  new      300    10         0            0   290  -
-      """,
-  )
-}
-
-test "a tie with five 200s is paid in 500s" with scenarios {
-  expect_report_before(
-    :totals,
-    """
-      2027-01-04 08:00 refill 127x50 195x100 1015x200 406x500
-      2027-01-04 09:00 withdraw 1000
-      """,
-    """
-      At the end
-      note  core  loaded  paid  rejected  uncollected  left  ran out
-        50  old      127     0         0            0   127  -
-        50  new      127     0         0            0   127  -
-       100  old      195     0         0            0   195  -
-       100  new      195     0         0            0   195  -
-       200  old     1015     0         0            0  1015  -
-       200  new     1015     0         0            0  1015  -
-       500  old      406     2         0            0   404  -
-       500  new      406     2         0            0   404  -
-      """,
-  )
-}
-
-test "a tie between large notes goes to the larger" with scenarios {
-  expect_report_before(
-    :totals,
-    """
-      2027-01-04 08:00 refill 600x500 300x1000
-      2027-01-04 09:00 withdraw 1000 uncollected
-      """,
-    """
-      2027-01-04 09:00 withdraw 1000 uncollected
-        old  presented 1x1000; left 299x1000 600x500
-        new  presented 1x1000; left 299x1000 600x500
-
-      At the end
-      note  core  loaded  paid  rejected  uncollected  left  ran out
-       500  old      600     0         0            0   600  -
-       500  new      600     0         0            0   600  -
-      1000  old      300     0         0            1   299  -
-      1000  new      300     0         0            1   299  -
-      """,
-  )
-}
-
-test "a tie after a misfeed is paid in the larger notes" with scenarios {
-  expect_report_before(
-    :totals,
-    """
-      2027-01-04 08:00 refill 12x100 4x200
-      2027-01-04 09:00 misfeed 200 skew
-      2027-01-04 09:00 withdraw 200
-      """,
-    """
-      2027-01-04 09:00 withdraw 200
-        old  presented 1x200; rejected 1x200; left 2x200 12x100
-        new  presented 1x200; rejected 1x200; left 2x200 12x100
-
-      At the end
-      note  core  loaded  paid  rejected  uncollected  left  ran out
-       100  old       12     0         0            0    12  -
-       100  new       12     0         0            0    12  -
-       200  old        4     1         1            0     2  -
-       200  new        4     1         1            0     2  -
-      """,
-  )
-}
-
-test "a refusal names the larger notes of a tie" with scenarios {
-  expect_report_before(
-    :totals,
-    """
-      2027-01-04 08:00 refill 9x20 1x50 12x100 3x200
-      2027-01-04 09:00 withdraw 260
-      """,
-    """
-      2027-01-04 09:00 withdraw 260
-        old  refused, though it had 1x200 3x20; left 3x200 12x100 1x50 9x20
-        new  presented 1x200 3x20; left 2x200 12x100 1x50 6x20
-
-      At the end
-      note  core  loaded  paid  rejected  uncollected  left  ran out
-        20  old        9     0         0            0     9  -
-        20  new        9     3         0            0     6  -
-        50  old        1     0         0            0     1  -
-        50  new        1     0         0            0     1  -
-       100  old       12     0         0            0    12  -
-       100  new       12     0         0            0    12  -
-       200  old        3     0         0            0     3  -
-       200  new        3     1         0            0     2  -
-      """,
-  )
-}
-
-test "one more 100 in the cassette breaks the tie" with scenarios {
-  expect_report_before(
-    :totals,
-    """
-      2027-01-04 08:00 refill 1201x100 300x200
-      2027-01-04 09:00 withdraw 2000
-      """,
-    """
-      2027-01-04 09:00 withdraw 2000: bundles differ
-        old  presented 10x200; left 290x200 1201x100
-        new  presented 20x100; left 300x200 1181x100
-
-      At the end
-      note  core  loaded  paid  rejected  uncollected  left  ran out
-       100  old     1201     0         0            0  1201  -
-       100  new     1201    20         0            0  1181  -
-       200  old      300    10         0            0   290  -
-       200  new      300     0         0            0   300  -
-      """,
-  )
-}
-
-test "the largest note wins when it's very slightly cheaper" with scenarios {
-  expect_report_before(
-    :totals,
-    """
-      2027-01-04 08:00 refill 3550x100 3703x200 3514x500 1882x1000
-      2027-01-04 09:00 withdraw 1100
-      """,
-    """
-      At the end
-      note  core  loaded  paid  rejected  uncollected  left  ran out
-       100  old     3550     1         0            0  3549  -
-       100  new     3550     1         0            0  3549  -
-       200  old     3703     0         0            0  3703  -
-       200  new     3703     0         0            0  3703  -
-       500  old     3514     0         0            0  3514  -
-       500  new     3514     0         0            0  3514  -
-      1000  old     1882     1         0            0  1881  -
-      1000  new     1882     1         0            0  1881  -
-      """,
-  )
-}
-
-test "the largest note loses when it's very slightly dearer" with scenarios {
-  expect_report_before(
-    :totals,
-    """
-      2027-01-04 08:00 refill 2371x100 3077x200 2673x500 1978x1000
-      2027-01-04 09:00 withdraw 1100
-      """,
-    """
-      2027-01-04 09:00 withdraw 1100: bundles differ
-        old  presented 1x1000 1x100; left 1977x1000 2673x500 3077x200 2370x100
-        new  presented 1x500 3x200; left 1978x1000 2672x500 3074x200 2371x100
-
-      At the end
-      note  core  loaded  paid  rejected  uncollected  left  ran out
-       100  old     2371     1         0            0  2370  -
-       100  new     2371     0         0            0  2371  -
-       200  old     3077     0         0            0  3077  -
-       200  new     3077     3         0            0  3074  -
-       500  old     2673     0         0            0  2673  -
-       500  new     2673     1         0            0  2672  -
-      1000  old     1978     1         0            0  1977  -
-      1000  new     1978     0         0            0  1978  -
-      """,
-  )
-}
-
-test "the example's cassette counts and totals" with scenarios {
-  with_journal_file(morning, () => {
-    expect run_command("--summary journal") == CommandResult { stdout: morning_summary }
-  })
-}
-
-test "an empty cassette keeps the moment that it ran out until it's swapped" with scenarios {
-  journal = """
-    2027-01-04 08:00 refill 1x50 1x100
-    2027-01-04 09:00 withdraw 150
-    2027-01-04 12:00 refill 2x100
-    2027-01-04 12:00 refill 0x200
-    """
-  with_tool(() => {
-    sections = run_command("--summary", input: journal).stdout.split_text("\n\n").list()
-    expect sections.size == 3  // The second refill has nothing to report.
-    expect sections[1] == """
-      At the end
-      note  core  loaded  paid  rejected  uncollected  left  ran out
-        50  old        0     0         0            0     0  2027-01-04 09:00
-        50  new        0     0         0            0     0  2027-01-04 09:00
-       100  old        2     0         0            0     2  -
-       100  new        2     0         0            0     2  -
-      """
-  })
-}
-
-test "the totals count each kind of refusal" with scenarios {
-  journal = """
-    2027-01-04 08:00 refill 9x200 9x500
-    2027-01-04 09:00 withdraw 300
-    2027-01-04 09:10 misfeed 200 skew
-    2027-01-04 09:10 misfeed 200 skew at 2
-    2027-01-04 09:10 misfeed 200 skew at 3
-    2027-01-04 09:15 withdraw 200
-    """
-  with_tool(() => {
-    expect run_command("--summary", input: journal).stdout.contains("""
-      bundles presented                   0    1
-      refused, no combination exists      1    1
-      refused, though it had the notes    0    0
-      refused, too many misfeeds          1    0
-      """)
-  })
-}
 
 // `ask_for` requests what some notes add up to, which can usually be paid, and `ask` any amount.
 type Step =
