@@ -2,7 +2,9 @@
 import server/scenarios { CommandResult, run_command }
 import ./main
 
+// Journals that the tests of several modules use.
 pub const morning: Str = embed "../examples/morning.txt"
+pub const only_100s: Str = "2027-01-04 08:00 refill 0x20 10x100\n2027-01-04 09:00 withdraw 100\n"
 
 // Runs a scene in which the file named "journal" holds `journal`.
 pub fn with_journal_file(journal: Str, scene: fn()) {

@@ -1,3 +1,6 @@
+import server/scenarios { CommandResult, run_command }
+import ./command { expect_failure, morning, with_tool }
+
 fn entries_in(text: Str) -> List<Entry> {
   var journal = Journal.new()
   for line in text.lines() { journal.add_line(line) }
@@ -100,4 +103,69 @@ test "a damaged line is read or refused, and never panics" (at: u8, byte: u8?) {
   index = Int(at) % line.size
   if byte is some(new_byte) { line[index] = new_byte } else { line.truncate(index) }
   journal.add_line(line) catch _ { expect journal.entries.is_empty() }
+}
+
+// Mistakes and line ends, as the command reports them.
+
+test "a mistake is reported by its line, with no report" with scenarios {
+  with_tool(() => {
+    expect run_command("", input: "2027-01-04 09:00 withdraw 50\n\n2027-01-04 09:01 refill 5x30")
+      == CommandResult {
+        exit_code: 1,
+        stderr: "which-notes: line 3: a note is 20, 50, 100, 200, 500 or 1000 pesos\n",
+      }
+  })
+}
+
+test "a mistake exits with 1, even in a journal that loads nothing" with scenarios {
+  expect_failure(
+    each("--load 5x100", "--advise"),
+    "2027-01-04 09:00 withdraw 50\n2027-01-04 09:01 deposit 50",
+    1,
+    "line 2: expected refill, misfeed or withdraw",
+  )
+}
+
+test "a journal whose lines end in CR isn't taken for one long comment" with scenarios {
+  with_tool(() => {
+    expect run_command("", input: morning.replace("\n", "\r")) == CommandResult {
+      exit_code: 1,
+      stderr: "which-notes: line 1: a line has to end in LF or CR LF\n",
+    }
+  })
+}
+
+// All that Unicode counts as the end of a line.
+table LineEnd         | mark: Str {
+  lf                  | "\n"
+  cr_lf               | "\r\n"
+  cr                  | "\r"
+  vertical_tab        | "\u{b}"
+  form_feed           | "\u{c}"
+  next_line           | "\u{85}"
+  line_separator      | "\u{2028}"
+  paragraph_separator | "\u{2029}"
+}
+
+data Line { has_event: Bool, has_comment: Bool, end: LineEnd }
+type Lines = List<Line> where it.size <= 4
+
+test "however its lines end, a journal is refused or has every event counted" (lines: Lines)
+    with scenarios {
+  var journal = ""
+  for line in lines {
+    if line.has_event { journal.add("2027-01-04 09:00 withdraw 50") }
+    if line.has_comment { journal.add(" # señor") }
+    journal.add(line.end.mark)
+  }
+
+  with_tool(() => {
+    ran = run_command("--summary", input: journal)
+    if ran.exit_code == 0 {
+      expect ran.stdout.contains("Withdrawals: {lines.count(line => line.has_event)},")
+    } else {
+      expect ran.exit_code == 1 and ran.stdout == ""
+      expect lines.any(line => line.end is not :lf and line.end is not :cr_lf)
+    }
+  })
 }

@@ -1,4 +1,6 @@
 // Notes are listed as [20s, 50s, 100s, 200s, 500s, 1000s].
+import server/scenarios
+import ./command { expect_failure, expect_output, only_100s }
 
 expect parse("9999x1000,0x20,300x100") == [0, none, 300, none, none, 9999]
 expect parse(each("", ",", "5x50,", ",5x50", "5x50,,5x100", "50", "5X50")) fails :bad_refill
@@ -8,4 +10,57 @@ expect parse(each("5x50,5x50", "0x50,5x100,6x050")) fails :repeated_note
 
 test "a load only changes a listed count that's above 0" {
   expect edited([none, 0, 1, 5, 5, none], [7, 7, 7, 0, none, none]) == [none, 0, 7, 0, 5, none]
+}
+
+test "a load replaces the counts that it lists, but not a 0" with scenarios {
+  expect_output(
+    each("--load 3x100,2x50", "--load 2x50 --load 3x100"),
+    """
+      2027-01-04 08:00 refill 5x50 1x100 10x500
+      2027-01-04 08:30 misfeed 100 skew at 2
+      2027-01-04 09:00 withdraw 700
+      2027-01-05 08:00 refill 0x50 9x100
+      2027-01-05 09:00 withdraw 650
+      """,
+    """
+      2027-01-04 09:00 withdraw 700: bundles differ
+        old  presented 1x500 1x100 2x50; rejected 1x500 2x100; ran out of 100s; ran out of 50s; left 8x500
+        new  presented 1x500 2x100; rejected 1x100; ran out of 100s; left 9x500 2x50
+
+      Before the refill at 2027-01-05 08:00
+      note  core  loaded  paid  rejected  uncollected  left  ran out
+        50  old        2     2         0            0     0  2027-01-04 09:00
+        50  new        2     0         0            0     2  -
+       100  old        3     1         2            0     0  2027-01-04 09:00
+       100  new        3     2         1            0     0  2027-01-04 09:00
+       500  old       10     1         1            0     8  -
+       500  new       10     1         0            0     9  -
+
+      2027-01-05 09:00 withdraw 650
+        old  refused, no combination exists; left 8x500 3x100
+        new  refused, no combination exists; left 9x500 3x100
+
+      At the end
+      note  core  loaded  paid  rejected  uncollected  left  ran out
+       100  old        3     0         0            0     3  -
+       100  new        3     0         0            0     3  -
+       500  old        8     0         0            0     8  -
+       500  new        9     0         0            0     9  -
+
+      Withdrawals: 2, of which 1 had differing bundles
+                                        old  new
+      bundles presented                   1    1
+      refused, no combination exists      1    1
+      refused, though it had the notes    0    0
+      refused, too many misfeeds          0    0
+      small notes used                    5    3
+      notes rejected                      3    1
+      notes uncollected                   0    0
+      """,
+  )
+}
+
+test "a load can't list a note that the journal never loads" with scenarios {
+  (args, note) = each(("--summary --load 50x20", 20), ("--load 5x100,0x500", 500))
+  expect_failure(args, only_100s, 2, "--load: the journal never loads {note}s")
 }

@@ -1,7 +1,7 @@
 // These tests run the real main, and the real C, on a simulated machine.
 import server/scenarios { CommandResult, run_command, start_command }
 import ./advice { Advice }
-import ./command { expect_failure, expect_output, morning, with_journal_file, with_tool }
+import ./command { expect_failure, expect_output, only_100s, with_journal_file, with_tool }
 import ./dispenser { Misfeed }
 import ./model { Few, Near, faces }
 import ./model_advice { Happening, model_advice, time_of }
@@ -117,60 +117,6 @@ test "a load gives the report of a journal that's edited by hand" (
   })
 }
 
-test "a mistake is reported by its line, with no report" with scenarios {
-  with_tool(() => {
-    expect run_command("", input: "2027-01-04 09:00 withdraw 50\n\n2027-01-04 09:01 refill 5x30")
-      == CommandResult {
-        exit_code: 1,
-        stderr: "which-notes: line 3: a note is 20, 50, 100, 200, 500 or 1000 pesos\n",
-      }
-  })
-}
-
-test "a journal whose lines end in CR isn't taken for one long comment" with scenarios {
-  with_tool(() => {
-    expect run_command("", input: morning.replace("\n", "\r")) == CommandResult {
-      exit_code: 1,
-      stderr: "which-notes: line 1: a line has to end in LF or CR LF\n",
-    }
-  })
-}
-
-// All that Unicode counts as the end of a line.
-table LineEnd         | mark: Str {
-  lf                  | "\n"
-  cr_lf               | "\r\n"
-  cr                  | "\r"
-  vertical_tab        | "\u{b}"
-  form_feed           | "\u{c}"
-  next_line           | "\u{85}"
-  line_separator      | "\u{2028}"
-  paragraph_separator | "\u{2029}"
-}
-
-data Line { has_event: Bool, has_comment: Bool, end: LineEnd }
-type Lines = List<Line> where it.size <= 4
-
-test "however its lines end, a journal is refused or has every event counted" (lines: Lines)
-    with scenarios {
-  var journal = ""
-  for line in lines {
-    if line.has_event { journal.add("2027-01-04 09:00 withdraw 50") }
-    if line.has_comment { journal.add(" # señor") }
-    journal.add(line.end.mark)
-  }
-
-  with_tool(() => {
-    ran = run_command("--summary", input: journal)
-    if ran.exit_code == 0 {
-      expect ran.stdout.contains("Withdrawals: {lines.count(line => line.has_event)},")
-    } else {
-      expect ran.exit_code == 1 and ran.stdout == ""
-      expect lines.any(line => line.end is not :lf and line.end is not :cr_lf)
-    }
-  })
-}
-
 test "a missing journal, a wrong option and --help" with scenarios {
   with_tool(() => {
     expect run_command("x")
@@ -188,61 +134,6 @@ test "a reader that goes away ends the tool with 141" with scenarios {
   })
 }
 
-test "a load replaces the counts that it lists, but not a 0" with scenarios {
-  expect_output(
-    each("--load 3x100,2x50", "--load 2x50 --load 3x100"),
-    """
-      2027-01-04 08:00 refill 5x50 1x100 10x500
-      2027-01-04 08:30 misfeed 100 skew at 2
-      2027-01-04 09:00 withdraw 700
-      2027-01-05 08:00 refill 0x50 9x100
-      2027-01-05 09:00 withdraw 650
-      """,
-    """
-      2027-01-04 09:00 withdraw 700: bundles differ
-        old  presented 1x500 1x100 2x50; rejected 1x500 2x100; ran out of 100s; ran out of 50s; left 8x500
-        new  presented 1x500 2x100; rejected 1x100; ran out of 100s; left 9x500 2x50
-
-      Before the refill at 2027-01-05 08:00
-      note  core  loaded  paid  rejected  uncollected  left  ran out
-        50  old        2     2         0            0     0  2027-01-04 09:00
-        50  new        2     0         0            0     2  -
-       100  old        3     1         2            0     0  2027-01-04 09:00
-       100  new        3     2         1            0     0  2027-01-04 09:00
-       500  old       10     1         1            0     8  -
-       500  new       10     1         0            0     9  -
-
-      2027-01-05 09:00 withdraw 650
-        old  refused, no combination exists; left 8x500 3x100
-        new  refused, no combination exists; left 9x500 3x100
-
-      At the end
-      note  core  loaded  paid  rejected  uncollected  left  ran out
-       100  old        3     0         0            0     3  -
-       100  new        3     0         0            0     3  -
-       500  old        8     0         0            0     8  -
-       500  new        9     0         0            0     9  -
-
-      Withdrawals: 2, of which 1 had differing bundles
-                                        old  new
-      bundles presented                   1    1
-      refused, no combination exists      1    1
-      refused, though it had the notes    0    0
-      refused, too many misfeeds          0    0
-      small notes used                    5    3
-      notes rejected                      3    1
-      notes uncollected                   0    0
-      """,
-  )
-}
-
-const only_100s: Str = "2027-01-04 08:00 refill 0x20 10x100\n2027-01-04 09:00 withdraw 100\n"
-
-test "a load can't list a note that the journal never loads" with scenarios {
-  (args, note) = each(("--summary --load 50x20", 20), ("--load 5x100,0x500", 500))
-  expect_failure(args, only_100s, 2, "--load: the journal never loads {note}s")
-}
-
 test "a malformed load is reported before the journal is read" with scenarios {
   (list, message) = each(
     ("", "expected cassettes as COUNTxNOTE, such as 2000x500"),
@@ -251,15 +142,6 @@ test "a malformed load is reported before the journal is read" with scenarios {
     ("5x100,6x100", "there's only one cassette for each note"),
   )
   expect_failure("--load={list}", each(only_100s, "nonsense"), 2, "--load: {message}")
-}
-
-test "a mistake exits with 1, even in a journal that loads nothing" with scenarios {
-  expect_failure(
-    each("--load 5x100", "--advise"),
-    "2027-01-04 09:00 withdraw 50\n2027-01-04 09:01 deposit 50",
-    1,
-    "line 2: expected refill, misfeed or withdraw",
-  )
 }
 
 test "advice leaves exactly 40 notes, and names a note that's unused" with scenarios {
