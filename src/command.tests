@@ -41,3 +41,6 @@ pub fn expect_report_before(closing: ClosingTable, journal: Str, expected: Str) 
     expect ran.stdout.cut_text("\n\n{closing.heading}").0 == expected
   })
 }
+
+// What `--advise` prints when both cores get the same advice.
+pub fn for_both_cores(advised: Str) -> Text { "old  {advised}\nnew  {advised}" }

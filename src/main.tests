@@ -1,7 +1,9 @@
 // These tests run the real main, and the real C, on a simulated machine.
 import server/scenarios { CommandResult, run_command, start_command }
 import ./advice { Advice }
-import ./command { expect_failure, expect_output, only_100s, with_journal_file, with_tool }
+import ./command {
+  expect_failure, expect_output, for_both_cores, only_100s, with_journal_file, with_tool,
+}
 import ./dispenser { Misfeed }
 import ./model { Few, Near, faces }
 import ./model_advice { Happening, model_advice, time_of }
@@ -155,14 +157,11 @@ test "advice leaves exactly 40 notes, and names a note that's unused" with scena
       2027-01-05 09:00 withdraw 30000
       2027-01-05 10:00 withdraw 30000
       """,
-    """
-      old  load 100x20,100x1000: 102000 pesos, 0 refused
+    for_both_cores("""
+      load 100x20,100x1000: 102000 pesos, 0 refused
         20s unused
         1000s lowest 40 at 2027-01-04 10:00
-      new  load 100x20,100x1000: 102000 pesos, 0 refused
-        20s unused
-        1000s lowest 40 at 2027-01-04 10:00
-      """,
+      """),
   )
 }
 
@@ -203,14 +202,11 @@ test "advice follows partial refills, and ignores a cassette that's left empty" 
       2027-01-06 09:00 withdraw 550
       2027-01-06 09:10 withdraw 500
       """,
-    """
-      old  load 200x50,100x500: 60000 pesos, 1 refused
+    for_both_cores("""
+      load 200x50,100x500: 60000 pesos, 1 refused
         50s lowest 137 at 2027-01-05 09:40
         500s lowest 40 at 2027-01-05 09:40
-      new  load 200x50,100x500: 60000 pesos, 1 refused
-        50s lowest 137 at 2027-01-05 09:40
-        500s lowest 40 at 2027-01-05 09:40
-      """,
+      """),
   )
 }
 
@@ -257,25 +253,19 @@ const fifty_1000s: Str = """
   """
 
 test "exactly the chosen reserve is enough, and an unused note has to keep it too" with scenarios {
-  expect_output("--advise --reserve 150", fifty_1000s, """
-    old  load 200x20,200x1000: 204000 pesos, 0 refused
+  expect_output("--advise --reserve 150", fifty_1000s, for_both_cores("""
+    load 200x20,200x1000: 204000 pesos, 0 refused
       20s unused
       1000s lowest 150 at 2027-01-04 10:00
-    new  load 200x20,200x1000: 204000 pesos, 0 refused
-      20s unused
-      1000s lowest 150 at 2027-01-04 10:00
-    """)
+    """))
 }
 
 test "a reserve of one more note takes another strap" with scenarios {
-  expect_output("--reserve 151 --advise", fifty_1000s, """
-    old  load 200x20,300x1000: 304000 pesos, 0 refused
+  expect_output("--reserve 151 --advise", fifty_1000s, for_both_cores("""
+    load 200x20,300x1000: 304000 pesos, 0 refused
       20s unused
       1000s lowest 250 at 2027-01-04 10:00
-    new  load 200x20,300x1000: 304000 pesos, 0 refused
-      20s unused
-      1000s lowest 250 at 2027-01-04 10:00
-    """)
+    """))
 }
 
 test "a small reserve lets a cassette run lower" with scenarios {
@@ -289,12 +279,10 @@ test "a small reserve lets a cassette run lower" with scenarios {
       2027-01-05 08:00 refill 500x500
       2027-01-05 09:00 withdraw 20000
       """,
-    """
-      old  load 100x500: 50000 pesos, 0 refused
+    for_both_cores("""
+      load 100x500: 50000 pesos, 0 refused
         500s lowest 10 at 2027-01-04 11:00
-      new  load 100x500: 50000 pesos, 0 refused
-        500s lowest 10 at 2027-01-04 11:00
-      """,
+      """),
   )
 }
 
@@ -348,10 +336,7 @@ test "no load found gives the chosen reserve" with scenarios {
       2027-01-04 08:00 refill 10x20 10x1000
       2027-01-04 09:00 withdraw 2000
       """,
-    """
-      old  no load found: 1000s fall below 9900 at 2027-01-04 09:00
-      new  no load found: 1000s fall below 9900 at 2027-01-04 09:00
-      """,
+    for_both_cores("no load found: 1000s fall below 9900 at 2027-01-04 09:00"),
   )
 }
 
@@ -364,16 +349,12 @@ test "a small reserve isn't kept by turning a customer away" with scenarios {
       2027-01-04 10:00 withdraw 20000
       2027-01-04 11:00 withdraw 15000
       """,
-    """
-      old  load 200x500: 100000 pesos, 0 refused
+    for_both_cores("""
+      load 200x500: 100000 pesos, 0 refused
         500s lowest 90 at 2027-01-04 11:00
-      new  load 200x500: 100000 pesos, 0 refused
-        500s lowest 90 at 2027-01-04 11:00
-      """,
+      """),
   )
 }
-
-fn for_both_cores(advised: Str) -> Text { "old  {advised}\nnew  {advised}" }
 
 test "a note that's loaded after the last withdrawal still holds the reserve" with scenarios {
   expect_output(
