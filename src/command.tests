@@ -6,6 +6,12 @@ import ./main
 pub const morning: Str = embed "../examples/morning.txt"
 pub const only_100s: Str = "2027-01-04 08:00 refill 0x20 10x100\n2027-01-04 09:00 withdraw 100\n"
 
+pub const fifty_1000s: Str = """
+  2027-01-04 08:00 refill 7x20 5000x1000
+  2027-01-04 09:00 withdraw 40000
+  2027-01-04 10:00 withdraw 10000
+  """
+
 // Runs a scene in which the file named "journal" holds `journal`.
 pub fn with_journal_file(journal: Str, scene: fn()) {
   scenarios.run(main.main, autostart: false, files: [("journal", journal)], scene)
