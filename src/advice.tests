@@ -245,6 +245,44 @@ test "a small reserve isn't kept by turning a customer away" with scenarios {
   )
 }
 
+test "only the cassette with too few for a customer gets another strap" with scenarios {
+  expect_output(
+    "--advise --reserve 5",
+    """
+      2027-01-04 08:00 refill 1x20 1x500
+      2027-01-04 08:01 withdraw 20000
+      2027-01-04 08:02 withdraw 20000
+      2027-01-04 08:03 withdraw 10520
+      """,
+    for_both_cores("""
+      load 100x20,200x500: 102000 pesos, 0 refused
+        20s lowest 99 at 2027-01-04 08:03
+        500s lowest 99 at 2027-01-04 08:03
+      """),
+  )
+}
+
+test "an advised load may still have the old core's third misfeed" with scenarios {
+  expect_output(
+    "--advise --reserve 10",
+    """
+      2027-01-04 08:00 refill 1x1000
+      2027-01-04 08:01 withdraw 40000
+      2027-01-04 08:02 withdraw 40000
+      2027-01-04 08:03 misfeed 1000 skew
+      2027-01-04 08:04 misfeed 1000 skew at 2
+      2027-01-04 08:05 misfeed 1000 skew at 3
+      2027-01-04 08:06 withdraw 1000
+      """,
+    """
+      old  load 100x1000: 100000 pesos, 1 refused
+        1000s lowest 17 at 2027-01-04 08:06
+      new  load 100x1000: 100000 pesos, 0 refused
+        1000s lowest 16 at 2027-01-04 08:06
+      """,
+  )
+}
+
 // Notes that no withdrawal meets.
 
 test "a note that's loaded after the last withdrawal still holds the reserve" with scenarios {

@@ -1,5 +1,5 @@
 import server/scenarios { CommandResult, run_command }
-import ./command { expect_failure, morning, with_tool }
+import ./command { expect_failure, morning, with_journal_file, with_tool }
 
 fn entries_in(text: Str) -> List<Entry> {
   var journal = Journal.new()
@@ -168,4 +168,47 @@ test "however its lines end, a journal is refused or has every event counted" (l
       expect lines.any(line => line.end is not :lf and line.end is not :cr_lf)
     }
   })
+}
+
+test "a file may have comments, CR LF, a fraction of a second and no last line end" with scenarios {
+  text = "# Monday\r\n\r\n2027-01-04 08:00 refill 2x50 1x500 # crew\r\n"
+    + "2027-01-04 09:15:07.250 withdraw 600"
+  expected = """
+    2027-01-04 09:15:07.250 withdraw 600
+      old  presented 1x500 2x50; ran out of 500s; ran out of 50s; left nothing
+      new  presented 1x500 2x50; ran out of 500s; ran out of 50s; left nothing
+
+    At the end
+    note  core  loaded  paid  rejected  uncollected  left  ran out
+      50  old        2     2         0            0     0  2027-01-04 09:15:07.250
+      50  new        2     2         0            0     0  2027-01-04 09:15:07.250
+     500  old        1     1         0            0     0  2027-01-04 09:15:07.250
+     500  new        1     1         0            0     0  2027-01-04 09:15:07.250
+
+    Withdrawals: 1, of which 0 had differing bundles
+                                      old  new
+    bundles presented                   1    1
+    refused, no combination exists      0    0
+    refused, though it had the notes    0    0
+    refused, too many misfeeds          0    0
+    small notes used                    2    2
+    notes rejected                      0    0
+    notes uncollected                   0    0
+    """
+  with_journal_file(text, () => {
+    expect run_command("journal") == CommandResult { stdout: "{expected}\n" }
+  })
+}
+
+test "a journal can't follow the clocks when they go back" with scenarios {
+  expect_failure(
+    "--load 5x20",
+    """
+      2027-11-07 01:00 refill 5x500
+      2027-11-07 01:50 withdraw 500
+      2027-11-07 01:05 withdraw 500
+      """,
+    1,
+    "line 3: the time is earlier than the last event's",
+  )
 }

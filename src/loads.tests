@@ -64,3 +64,33 @@ test "a load can't list a note that the journal never loads" with scenarios {
   (args, note) = each(("--summary --load 50x20", 20), ("--load 5x100,0x500", 500))
   expect_failure(args, only_100s, 2, "--load: the journal never loads {note}s")
 }
+
+test "a load may empty a cassette, and leaves an unlisted note's count alone" with scenarios {
+  expect_output(
+    "--summary --load 0x100 --load 4x200",
+    """
+      2027-01-04 08:00 refill 9x100 9x200
+      2027-01-04 08:01 refill 2x500
+      2027-01-04 08:02 withdraw 600 uncollected
+      2027-01-04 08:03 withdraw 700
+      """,
+    """
+      At the end
+      note  core  loaded  paid  rejected  uncollected  left  ran out
+       200  old        4     1         0            0     3  -
+       200  new        4     1         0            3     0  2027-01-04 08:03
+       500  old        2     1         0            0     1  -
+       500  new        2     1         0            0     1  -
+
+      Withdrawals: 2, of which 0 had differing bundles
+                                        old  new
+      bundles presented                   1    2
+      refused, no combination exists      0    0
+      refused, though it had the notes    1    0
+      refused, too many misfeeds          0    0
+      small notes used                    0    0
+      notes rejected                      0    0
+      notes uncollected                   0    3
+      """,
+  )
+}
