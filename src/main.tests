@@ -245,7 +245,7 @@ type SmallReserve = Int where 1 <= it < 40
 type LargeReserve = Int where 40 <= it <= 250
 
 fn expect_model_advice(args: Str, reserve: Int, happenings: [Happening]) {
-  expected = model_advice("old", happenings, reserve) + model_advice("new", happenings, reserve)
+  expected = model_advice(happenings, reserve)
   with_tool(() => {
     expect run_command(args, input: journal_of(happenings)) == CommandResult { stdout: expected }
   })

@@ -1,7 +1,9 @@
 // A model that follows each note by itself. A cassette is a queue of notes, each sound or flawed.
 import ./choice { choose }
 import ./dispenser { Misfeed }
-import ./notes { Notes, value }
+import ./machine { Refill }
+import ./notes { Notes, Slot, value }
+import ./shadow { Core }
 
 // Few notes and small amounts, so that flaws are met and cassettes run out.
 pub type Few = Int where 0 <= it <= 15
@@ -9,10 +11,34 @@ pub type Near = Int where 1 <= it <= 4
 
 pub const faces = [20, 50, 100, 200, 500, 1000]
 
-pub data Model {
-  queues: List<List<Misfeed?>>,
-  rejected: Notes = [0; 6],
-  has_given_up: Bool = false,  // whether the old core's last request ended at its third misfeed
+pub type Model {
+  core: Core,
+  queues: List<List<Misfeed?>> = List.filled(6, []),
+  pub readonly rejected: Notes = [0; 6],
+  pub readonly has_given_up: Bool = false,  // whether the last request ended at its third misfeed
+}
+
+pub fn Model.new(core: Core) -> Model { Model { core } }
+
+// Swaps in cassettes of sound notes, and empties the bin.
+pub fn Model.refill(edit self, counts: Refill) {
+  for slot in 0..6 {
+    if counts[slot] is some(count) { @queues[slot] = List.filled(count, none) }
+  }
+
+  @rejected = [0; 6]
+}
+
+pub fn Model.flaw(edit self, slot: Slot, position: Int, misfeed: Misfeed) {
+  if position <= @queues[slot].size { @queues[slot][position - 1] = misfeed }
+}
+
+// Returns the bundle, or none for a refusal.
+pub fn Model.withdraw(edit self, amount: Int) -> Notes? {
+  match @core {
+    :older => @old_bundle(amount)
+    :newer => @new_bundle(amount)
+  }
 }
 
 pub fn Model.stock(self) -> Notes {
@@ -46,7 +72,7 @@ fn Model.purge(edit self, stacked: Notes) {
   for slot in 0..6 { @rejected[slot] += stacked[slot] }
 }
 
-pub fn Model.old_bundle(edit self, amount: Int) -> Notes? {
+fn Model.old_bundle(edit self, amount: Int) -> Notes? {
   @has_given_up = false
   for _ in 0..3 {
     var plan: Notes = [0; 6], owed = amount, stacked: Notes = [0; 6]
@@ -67,7 +93,7 @@ pub fn Model.old_bundle(edit self, amount: Int) -> Notes? {
 }
 
 // This models the recovery. It shares `choose`, which has a model of its own in choice.tests.
-pub fn Model.new_bundle(edit self, amount: Int) -> Notes? {
+fn Model.new_bundle(edit self, amount: Int) -> Notes? {
   while choose(amount, @stock(), 40) is not none {
     var stacked: Notes = [0; 6]
     while choose(amount - value(stacked), @stock(), 40 - stacked.sum()) is some(plan) {
@@ -79,5 +105,3 @@ pub fn Model.new_bundle(edit self, amount: Int) -> Notes? {
 
   none
 }
-
-pub fn sound_notes(count: Int) -> List<Misfeed?> { List.filled(count, none) }

@@ -1,8 +1,10 @@
 // The advice that a journal should get, worked out from README.md's steps on a model machine. Each
 // replay notes every withdrawal, and the advice is read from those notes afterward.
 import ./dispenser { Misfeed }
-import ./model { Model, faces, sound_notes }
+import ./machine { Refill }
+import ./model { Model, faces }
 import ./notes { Notes, Slot }
+import ./shadow { Core }
 
 // In a refill, a count is only ever 0 or not, since the load takes its place.
 pub type Happening = refill([Bool?; 6]) | flaw(Slot, Int, Misfeed) | ask(Int, is_collected: Bool)
@@ -19,20 +21,23 @@ data Visit {
   wanting: List<Slot>,
 }
 
-fn visits(core: Str, load: Notes, happenings: [Happening], reserve: Int) -> List<Visit> {
-  var model = Model { queues: List.filled(6, []) }, said = no_load, seen = List<Visit>()
+fn visits(core: Core, load: Notes, happenings: [Happening], reserve: Int) -> List<Visit> {
+  var model = Model.new(core), said = no_load, seen = List<Visit>()
   for minute, happening in happenings {
     match happening {
-      :refill(has_notes) => for slot in 0..6 {
-        said[slot] = if has_notes[slot] else continue { load[slot] } else { 0 }
-        model.queues[slot] = sound_notes(said[slot])
+      :refill(has_notes) => {
+        var counts: Refill = [none; 6]
+        for slot in 0..6 {
+          said[slot] = if has_notes[slot] else continue { load[slot] } else { 0 }
+          counts[slot] = said[slot]
+        }
+
+        model.refill(counts)
       }
-      :flaw(slot, position, misfeed) => if position <= model.queues[slot].size {
-        model.queues[slot][position - 1] = misfeed
-      }
+      :flaw(slot, position, misfeed) => model.flaw(slot, position, misfeed)
       :ask(amount, _) => {
         before = model.stock()
-        bundle = ask(edit model, core, amount)
+        bundle = model.withdraw(amount)
         after = model.stock()
         short = every_slot.filter(slot => said[slot] != 0 and after[slot] < reserve)
         is_refused = bundle is none
@@ -50,22 +55,27 @@ fn visits(core: Str, load: Notes, happenings: [Happening], reserve: Int) -> List
   seen
 }
 
-fn ask(edit model: Model, core: Str, amount: Int) -> Notes? {
-  if core == "old" { model.old_bundle(amount) } else { model.new_bundle(amount) }
-}
-
 // Asks a second machine, which has plenty of each note that's left, and sees what it took more of.
-fn too_few(core: Str, amount: Int, left: Notes) -> List<Slot> {
-  var fuller = Model { queues: left.map(count => sound_notes(if count == 0 { 0 } else { 100 })) }
-  bundle = ask(edit fuller, core, amount) else return []
+fn too_few(core: Core, amount: Int, left: Notes) -> List<Slot> {
+  var plenty: Refill = [none; 6], fuller = Model.new(core)
+  for slot in 0..6 {
+    if left[slot] != 0 { plenty[slot] = 100 }
+  }
+
+  fuller.refill(plenty)
+  bundle = fuller.withdraw(amount) else return []
   every_slot.filter(slot => bundle[slot] > left[slot])
 }
 
 const no_load: Notes = [0; 6]
 const every_slot: List<Slot> = [0, 1, 2, 3, 4, 5]
 
+pub fn model_advice(happenings: [Happening], reserve: Int) -> Text {
+  "old  {advice_for(:older, happenings, reserve)}new  {advice_for(:newer, happenings, reserve)}"
+}
+
 // An hour's journal can't use up 9900 notes, so test/advice.sh has the cases that do.
-pub fn model_advice(core: Str, happenings: [Happening], reserve: Int) -> Text {
+fn advice_for(core: Core, happenings: [Happening], reserve: Int) -> Text {
   covered = every_slot.filter(slot => {
     happenings.any(happening => happening is :refill(has_notes) and has_notes[slot] == true)
   })
@@ -94,7 +104,7 @@ pub fn model_advice(core: Str, happenings: [Happening], reserve: Int) -> Text {
   list = covered.map(slot => "{load[slot]}x{faces[slot]}").join(",")
   pesos = covered.sum(slot => load[slot] * faces[slot])
   refused = seen.count(visit => visit.is_refused)
-  var text = "{core}  load {list}: {pesos} pesos, {refused} refused\n"
+  var text = "load {list}: {pesos} pesos, {refused} refused\n"
   for slot in covered {
     takers = seen.filter(visit => visit.after[slot] < visit.before[slot])
     if takers.is_empty() {

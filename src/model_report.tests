@@ -3,13 +3,13 @@
 import unicode
 import ./choice { choose }
 import ./dispenser { Misfeed }
-import ./model { Model, faces, sound_notes }
+import ./model { Model, faces }
 import ./notes { Count, Notes, Slot }
 
 // One machine, with what has happened to it since the last refill.
 type Side {
   label: Text,
-  model: Model = Model { queues: List.filled(6, []) },
+  model: Model,
   loaded: Notes = [0; 6],
   paid: Notes = [0; 6],
   uncollected: Notes = [0; 6],
@@ -33,7 +33,7 @@ fn Side.count(edit self, label: Str, number: Int) { @totals.get_or_insert(label,
 fn Side.withdraw(edit self, when: Str, amount: Int, is_collected: Bool) -> (Notes?, Text) {
   stock = @model.stock()
   in_bin = @model.rejected
-  bundle = if @label == "old" { @model.old_bundle(amount) } else { @model.new_bundle(amount) }
+  bundle = @model.withdraw(amount)
   left = @model.stock()
 
   var text = ""
@@ -79,7 +79,7 @@ fn in_words(notes: Notes) -> Text {
 }
 
 pub type ModelReport {
-  sides: List<Side> = [Side { label: "old" }, Side { label: "new" }],
+  sides: List<Side>,
   is_summary: Bool,
   printed: Text = "",
   withdrawals: Int = 0,
@@ -87,7 +87,11 @@ pub type ModelReport {
   differing: Int = 0,
 }
 
-pub fn ModelReport.new(is_summary: Bool) -> ModelReport { ModelReport { is_summary } }
+pub fn ModelReport.new(is_summary: Bool) -> ModelReport {
+  older = Side { label: "old", model: Model.new(:older) }
+  newer = Side { label: "new", model: Model.new(:newer) }
+  ModelReport { sides: [older, newer], is_summary }
+}
 
 pub fn ModelReport.refill(edit self, when: Str, counts: [Count?; 6]) {
   if @withdrawals > @withdrawals_at_refill {
@@ -96,24 +100,19 @@ pub fn ModelReport.refill(edit self, when: Str, counts: [Count?; 6]) {
 
   @withdrawals_at_refill = @withdrawals
   for edit side in @sides {
+    side.model.refill(counts)
     for slot in 0..6 {
-      count = counts[slot] else continue
-      side.model.queues[slot] = sound_notes(count)
-      side.ran_out[slot] = "-"
+      if counts[slot] is not none { side.ran_out[slot] = "-" }
     }
 
     side.loaded = side.model.stock()
-    side.model.rejected = [0; 6]
     side.paid = [0; 6]
     side.uncollected = [0; 6]
   }
 }
 
 pub fn ModelReport.flaw(edit self, slot: Slot, position: Int, misfeed: Misfeed) {
-  for edit side in @sides {
-    edit queue = side.model.queues[slot]
-    if position <= queue.size { queue[position - 1] = misfeed }
-  }
+  for edit side in @sides { side.model.flaw(slot, position, misfeed) }
 }
 
 pub fn ModelReport.withdraw(edit self, when: Str, amount: Int, is_collected: Bool) {

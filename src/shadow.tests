@@ -1,5 +1,5 @@
 // Notes are listed as [20s, 50s, 100s, 200s, 500s, 1000s].
-import ./model { Few, Model, Near, sound_notes }
+import ./model { Few, Model, Near }
 
 test "the old core overlooks a combination that the new one pays" {
   var shadow = Shadow.new()
@@ -38,29 +38,28 @@ type Step =
 
 test "both machines agree with a model that follows each note" (load: [Few; 6], steps: List<Step>) {
   core = each(Core.all)
-  var shadow = Shadow.new()
-  shadow.refill([load[0], load[1], load[2], load[3], load[4], load[5]])
-  var model = Model { queues: load.map(count => sound_notes(count)) }
+  var shadow = Shadow.new(), model = Model.new(core)
+  opening: Refill = [load[0], load[1], load[2], load[3], load[4], load[5]]
+  shadow.refill(opening)
+  model.refill(opening)
   for step in steps {
     match step {
       :swap(slot, count) => {
         var refill: Refill = [none; 6]
         refill[slot] = count
         shadow.refill(refill)
-        model.queues[slot] = sound_notes(count)
-        model.rejected = [0; 6]
+        model.refill(refill)
       }
       :flaw(slot, position, misfeed) => {
         shadow.flaw(slot, position, misfeed)
-        if position <= model.queues[slot].size { model.queues[slot][position - 1] = misfeed }
+        model.flaw(slot, position, misfeed)
       }
       :withdraw(two_hundreds, tens, is_collected) => {
         amount = 200 * two_hundreds + 10 * tens + 20
         served = shadow.withdraw(Withdrawal { amount, is_collected })
         service = served.of(core)
-        expected = if core is :older { model.old_bundle(amount) } else { model.new_bundle(amount) }
         bundle: Notes? = if service.outcome is :presented(notes) { notes } else { none }
-        expect bundle == expected
+        expect bundle == model.withdraw(amount)
         expect service.after.cassettes == model.stock() and service.after.rejected == model.rejected
       }
     }
