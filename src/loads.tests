@@ -1,6 +1,9 @@
 // Notes are listed as [20s, 50s, 100s, 200s, 500s, 1000s].
-import server/scenarios
-import ./command { expect_failure, expect_output, only_100s }
+import server/scenarios { CommandResult, run_command }
+import ./command { expect_failure, expect_output, only_100s, with_tool }
+import ./drawn_journals { Few, LightJournal, journal_of }
+import ./model { faces }
+import ./model_report { model_report }
 
 expect parse("9999x1000,0x20,300x100") == [0, none, 300, none, none, 9999]
 expect parse(each("", ",", "5x50,", ",5x50", "5x50,,5x100", "50", "5X50")) fails :bad_refill
@@ -93,4 +96,45 @@ test "a load may empty a cassette, and leaves an unlisted note's count alone" wi
       notes uncollected                   0    3
       """,
   )
+}
+
+// Writes `load` in place of the counts above 0, or returns none if a listed note has no such count.
+// It's what `--load` is checked against, so it mustn't call loads.stet.
+fn edited_by_hand(take entries: List<Entry>, load: [Few?; 6]) -> List<Entry>? {
+  var unwritten = load
+  for edit entry in entries {
+    if edit entry.event is :refill(counts) {
+      for slot in 0..6 {
+        if load[slot] is some(listed) and (counts[slot] else 0) != 0 {
+          counts[slot] = listed
+          unwritten[slot] = none
+        }
+      }
+    }
+  }
+
+  if unwritten.all(listed => listed is none) { entries } else { none }
+}
+
+test "a load gives the report of a journal that's edited by hand" (
+  drawn: LightJournal,
+  slot: Slot,
+  count: Few,
+  others: [Few?; 6],
+  is_summary: Bool,
+) with scenarios {
+  var load = others, items = List<Text>()
+  load[slot] = count
+  for listed in [3, 0, 5, 1, 4, 2] { items.push("{load[listed] else continue}x{faces[listed]}") }
+
+  with_tool(() => {
+    summary = if is_summary { " --summary" } else { "" }
+    ran = run_command("--load {items.join(",")}{summary}", input: journal_of(drawn.entries()))
+    if edited_by_hand(drawn.entries(), load) is some(by_hand) {
+      expect ran == CommandResult { stdout: model_report(by_hand, is_summary) }
+      expect ran == run_command(summary.trim(), input: journal_of(by_hand))
+    } else {
+      expect ran.exit_code == 2 and ran.stdout == ""
+    }
+  })
 }

@@ -3,119 +3,12 @@ import server/scenarios { CommandResult, run_command, start_command }
 import ./advice { Advice }
 import ./command { expect_failure, fifty_1000s, only_100s, with_journal_file, with_tool }
 import ./dispenser { Misfeed }
-import ./model { Few, Near, faces }
+import ./drawn_journals { Few, Near }
+import ./model { faces }
 import ./model_advice { Happening, model_advice, time_of }
-import ./model_report { ModelReport }
-import ./notes { Count, Slot }
+import ./notes { Slot }
 import ./shadow { Core }
 import ./trial { try_load }
-
-// `ask_for` requests what some notes add up to, which can usually be paid, and `ask` any amount.
-type Step =
-  | refill(Slot, Few, others: [Few?; 6])
-  | flaw(Slot, Near, Misfeed)
-  | flaw_three(Slot, Misfeed)
-  | ask_for(Slot, Near, Slot, Few, is_collected: Bool)
-  | ask(two_hundreds: Few, tens: Few)
-
-type Steps = List<Step> where it.size <= 59  // Each takes a minute of one hour.
-
-// A journal, and the report that it should give.
-type Case {
-  journal: Text = "",
-  expected: ModelReport,
-  load: [Few?; 6] = [none; 6],  // counts to write in place of those above 0
-  is_ever_loaded: [Bool; 6] = [false; 6],
-}
-
-fn Case.add(edit self, when: Str, step: Step) {
-  match step {
-    :refill(first_slot, first_count, others) => {
-      var counts: [Count?; 6] = [none; 6], line = "{when} refill"
-      for slot in 0..6 {
-        drawn = (if slot == first_slot { first_count } else { others[slot] }) else continue
-        count = if drawn == 0 { 0 } else { @load[slot] else drawn }
-        if count > 0 { @is_ever_loaded[slot] = true }
-        counts[slot] = count
-        line.add(" {count}x{faces[slot]}")
-      }
-
-      @journal.add("{line}\n")
-      @expected.refill(when, counts)
-    }
-    :flaw(slot, position, misfeed) => {
-      @journal.add("{when} misfeed {faces[slot]} {misfeed.name} at {position}\n")
-      @expected.flaw(slot, position, misfeed)
-    }
-    :flaw_three(slot, misfeed) => for position in 1..=3 {
-      @add(when, :flaw(slot, position, misfeed))
-    }
-    :ask_for(slot, count, other_slot, other_count, is_collected) => {
-      @withdraw(when, count * faces[slot] + other_count * faces[other_slot], is_collected)
-    }
-    :ask(two_hundreds, tens) => @withdraw(when, 200 * two_hundreds + 10 * tens + 20, true)
-  }
-}
-
-fn Case.withdraw(edit self, when: Str, amount: Int, is_collected: Bool) {
-  @journal.add("{when} withdraw {amount}{if is_collected { "" } else { " uncollected" }}\n")
-  @expected.withdraw(when, amount, is_collected)
-}
-
-test "the whole report agrees with a model's" (load: [Few; 6], steps: Steps, is_summary: Bool)
-    with scenarios {
-  var case = Case { expected: ModelReport.new(is_summary) }
-  case.add("2027-01-04 08:00", :refill(0, load[0], [
-    none,
-    load[1],
-    load[2],
-    load[3],
-    load[4],
-    load[5],
-  ]))
-  for minute, step in steps { case.add("2027-01-04 09:{minute.zero_pad(2)}", step) }
-
-  with_tool(() => {
-    ran = run_command(if is_summary { "--summary" } else { "" }, input: case.journal)
-    expect ran == CommandResult { stdout: case.expected.whole() }
-  })
-}
-
-test "a load gives the report of a journal that's edited by hand" (
-  first: [Few; 6],
-  steps: Steps,
-  slot: Slot,
-  count: Few,
-  others: [Few?; 6],
-  is_summary: Bool,
-) with scenarios {
-  var load = others
-  load[slot] = count
-  var written = Case { expected: ModelReport.new(is_summary) }
-  var by_hand = Case { expected: ModelReport.new(is_summary), load }
-  opening: Step = :refill(0, first[0], [none, first[1], first[2], first[3], first[4], first[5]])
-  for minute, step in [opening] + steps {
-    written.add("2027-01-04 09:{minute.zero_pad(2)}", step)
-    by_hand.add("2027-01-04 09:{minute.zero_pad(2)}", step)
-  }
-
-  var items = List<Text>(), is_any_unloaded = false
-  for listed in [3, 0, 5, 1, 4, 2] {
-    items.push("{load[listed] else continue}x{faces[listed]}")
-    if not written.is_ever_loaded[listed] { is_any_unloaded = true }
-  }
-
-  with_tool(() => {
-    summary = if is_summary { " --summary" } else { "" }
-    ran = run_command("--load {items.join(",")}{summary}", input: written.journal)
-    if is_any_unloaded {
-      expect ran.exit_code == 2 and ran.stdout == ""
-    } else {
-      expect ran == CommandResult { stdout: by_hand.expected.whole() }
-      expect ran == run_command(summary.trim(), input: by_hand.journal)
-    }
-  })
-}
 
 test "a missing journal, a wrong option and --help" with scenarios {
   with_tool(() => {

@@ -5,10 +5,6 @@ import ./machine { Refill }
 import ./notes { Notes, Slot, value }
 import ./shadow { Core }
 
-// Few notes and small amounts, so that flaws are met and cassettes run out.
-pub type Few = Int where 0 <= it <= 15
-pub type Near = Int where 1 <= it <= 4
-
 pub const faces = [20, 50, 100, 200, 500, 1000]
 
 pub type Model {

@@ -2,9 +2,27 @@
 // machines. Of the program's code it only uses `choose` and `value`, which have their own tests.
 import unicode
 import ./choice { choose }
-import ./dispenser { Misfeed }
+import ./journal { Entry }
+import ./machine { Refill }
 import ./model { Model, faces }
-import ./notes { Count, Notes, Slot }
+import ./notes { Notes }
+
+pub fn model_report(entries: [Entry], is_summary: Bool) -> Text {
+  older = Side { label: "old", model: Model.new(:older) }
+  newer = Side { label: "new", model: Model.new(:newer) }
+  var report = ModelReport { sides: [older, newer], is_summary }
+  for entry in entries {
+    match entry.event {
+      :refill(counts) => report.refill(entry.when, counts)
+      :misfeed(slot, position, misfeed) => for edit side in report.sides {
+        side.model.flaw(slot, position, misfeed)
+      }
+      :withdraw(asked) => report.withdraw(entry.when, asked.amount, asked.is_collected)
+    }
+  }
+
+  report.whole()
+}
 
 // One machine, with what has happened to it since the last refill.
 type Side {
@@ -78,7 +96,7 @@ fn in_words(notes: Notes) -> Text {
   if text == "" { "nothing" } else { text.trim() }
 }
 
-pub type ModelReport {
+type ModelReport {
   sides: List<Side>,
   is_summary: Bool,
   printed: Text = "",
@@ -87,13 +105,7 @@ pub type ModelReport {
   differing: Int = 0,
 }
 
-pub fn ModelReport.new(is_summary: Bool) -> ModelReport {
-  older = Side { label: "old", model: Model.new(:older) }
-  newer = Side { label: "new", model: Model.new(:newer) }
-  ModelReport { sides: [older, newer], is_summary }
-}
-
-pub fn ModelReport.refill(edit self, when: Str, counts: [Count?; 6]) {
+fn ModelReport.refill(edit self, when: Str, counts: Refill) {
   if @withdrawals > @withdrawals_at_refill {
     @printed.add("Before the refill at {when}\n{@cassettes()}\n")
   }
@@ -111,11 +123,7 @@ pub fn ModelReport.refill(edit self, when: Str, counts: [Count?; 6]) {
   }
 }
 
-pub fn ModelReport.flaw(edit self, slot: Slot, position: Int, misfeed: Misfeed) {
-  for edit side in @sides { side.model.flaw(slot, position, misfeed) }
-}
-
-pub fn ModelReport.withdraw(edit self, when: Str, amount: Int, is_collected: Bool) {
+fn ModelReport.withdraw(edit self, when: Str, amount: Int, is_collected: Bool) {
   (old_bundle, old_text) = @sides[0].withdraw(when, amount, is_collected)
   (new_bundle, new_text) = @sides[1].withdraw(when, amount, is_collected)
   do_differ = old_bundle is not none and new_bundle is not none and old_bundle != new_bundle
@@ -157,7 +165,7 @@ fn ModelReport.cassettes(self) -> Text {
   unicode.format_table(rows, [:right, :left, :right, :right, :right, :right, :right, :left])
 }
 
-pub fn ModelReport.whole(self) -> Text {
+fn ModelReport.whole(self) -> Text {
   var rows: List<List<Text>> = [["", "old", "new"]]
   for label in total_labels {
     rows.push([label] + @sides.map(side => "{side.totals.get(label) else 0}"))

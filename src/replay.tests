@@ -1,6 +1,8 @@
 // Whole reports, from the first description to the totals.
-import server/scenarios
-import ./command { expect_output }
+import server/scenarios { CommandResult, run_command }
+import ./command { expect_output, with_tool }
+import ./drawn_journals { LightJournal, journal_of }
+import ./model_report { model_report }
 
 test "three misfeeds cost the old core its customer and three stacks" with scenarios {
   expect_output(
@@ -109,4 +111,13 @@ test "a later flaw replaces an earlier one, and no flaw reaches past the last no
       notes uncollected                   0    0
       """,
   )
+}
+
+test "the whole report agrees with a model's" (drawn: LightJournal, is_summary: Bool)
+    with scenarios {
+  entries = drawn.entries()
+  with_tool(() => {
+    ran = run_command(if is_summary { "--summary" } else { "" }, input: journal_of(entries))
+    expect ran == CommandResult { stdout: model_report(entries, is_summary) }
+  })
 }

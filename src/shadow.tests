@@ -1,5 +1,6 @@
 // Notes are listed as [20s, 50s, 100s, 200s, 500s, 1000s].
-import ./model { Few, Model, Near }
+import ./drawn_journals { LightJournal }
+import ./model { Model }
 
 test "the old core overlooks a combination that the new one pays" {
   var shadow = Shadow.new()
@@ -31,35 +32,24 @@ test "both machines get the same flawed notes, and only the old core gives up" {
   expect served.newer.rejected() == [0, 0, 3, 0, 0, 0]
 }
 
-type Step =
-  | swap(Slot, Few)
-  | flaw(Slot, Near, Misfeed)
-  | withdraw(two_hundreds: Few, tens: Few, is_collected: Bool)
-
-test "both machines agree with a model that follows each note" (load: [Few; 6], steps: List<Step>) {
+test "both machines agree with a model that follows each note" (drawn: LightJournal) {
   core = each(Core.all)
   var shadow = Shadow.new(), model = Model.new(core)
-  opening: Refill = [load[0], load[1], load[2], load[3], load[4], load[5]]
-  shadow.refill(opening)
-  model.refill(opening)
-  for step in steps {
-    match step {
-      :swap(slot, count) => {
-        var refill: Refill = [none; 6]
-        refill[slot] = count
+  for event in drawn.events() {
+    match event {
+      :refill(refill) => {
         shadow.refill(refill)
         model.refill(refill)
       }
-      :flaw(slot, position, misfeed) => {
+      :misfeed(slot, position, misfeed) => {
         shadow.flaw(slot, position, misfeed)
         model.flaw(slot, position, misfeed)
       }
-      :withdraw(two_hundreds, tens, is_collected) => {
-        amount = 200 * two_hundreds + 10 * tens + 20
-        served = shadow.withdraw(Withdrawal { amount, is_collected })
+      :withdraw(withdrawal) => {
+        served = shadow.withdraw(withdrawal)
         service = served.of(core)
         bundle: Notes? = if service.outcome is :presented(notes) { notes } else { none }
-        expect bundle == model.withdraw(amount)
+        expect bundle == model.withdraw(withdrawal.amount)
         expect service.after.cassettes == model.stock() and service.after.rejected == model.rejected
       }
     }

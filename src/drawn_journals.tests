@@ -1,0 +1,100 @@
+// Journals for the tests that have generated inputs. A step is only a way to draw likely events,
+// and everything outside this file works with the events themselves.
+import time
+import ./dispenser { Misfeed, Position }
+import ./journal { Entry, Event }
+import ./machine { Refill }
+import ./model { faces }
+import ./notes { Amount, Count, Slot }
+import ./shadow { Withdrawal }
+
+pub type Few = Int where 0 <= it <= 15
+pub type Near = Int where 1 <= it <= 4
+
+// Few notes and small amounts, so that flaws are met and cassettes run out.
+pub type LightJournal { opening: [Few; 6], steps: List<LightStep> }
+
+// `ask_for` requests what some notes add up to, which can usually be paid, and `ask` any amount.
+type LightStep =
+  | swap(Slot, Few)
+  | refill(Slot, Few, others: [Few?; 6])
+  | flaw(Slot, Near, Misfeed)
+  | flaw_three(Slot, Misfeed)
+  | ask_for(Slot, Near, Slot, Few, is_collected: Bool)
+  | ask(two_hundreds: Few, tens: Few, is_collected: Bool)
+
+// The events of one step share a time.
+pub fn LightJournal.entries(self) -> List<Entry> {
+  var counts: Refill = [none; 6]
+  for slot, count in @opening { counts[slot] = count }
+
+  var entries: List<Entry> = [Entry { when: time_of(0), event: :refill(counts) }]
+  for at, step in @steps {
+    for event in step.events() { entries.push(Entry { when: time_of(at + 1), event }) }
+  }
+
+  entries
+}
+
+pub fn LightJournal.events(self) -> List<Event> { @entries().map(entry => entry.event) }
+
+fn LightStep.events(self) -> List<Event> {
+  match self {
+    :swap(slot, count) => [swap_one(slot, count)]
+    :refill(slot, count, others) => {
+      var counts: Refill = [none; 6]
+      for other in 0..6 { counts[other] = others[other] else continue }
+      counts[slot] = count
+      [:refill(counts)]
+    }
+    :flaw(slot, position, misfeed) => [:misfeed(slot, position, misfeed)]
+    :flaw_three(slot, misfeed) => flaws_in_a_row(slot, 1, misfeed, 3)
+    :ask_for(slot, count, other_slot, other_count, is_collected) => [
+      ask(count * faces[slot] + other_count * faces[other_slot], is_collected),
+    ]
+    :ask(two_hundreds, tens, is_collected) => [
+      ask(200 * two_hundreds + 10 * tens + 20, is_collected),
+    ]
+  }
+}
+
+// A refill of just one cassette.
+pub fn swap_one(slot: Slot, count: Count) -> Event {
+  var counts: Refill = [none; 6]
+  counts[slot] = count
+  :refill(counts)
+}
+
+pub fn flaws_in_a_row(slot: Slot, first: Position, misfeed: Misfeed, count: Int) -> List<Event> {
+  List.filled_by(count, behind => Event.misfeed(slot, first + behind, misfeed))
+}
+
+pub fn ask(amount: Amount, is_collected: Bool = true) -> Event {
+  :withdraw(Withdrawal { amount, is_collected })
+}
+
+fn time_of(minute: Int) -> Text {
+  start = time.parse("2027-01-04T09:00:00Z") else panic("that's a real time")
+  time.format(start + 1m * minute).first_bytes(16).replace("T", " ")
+}
+
+// The text of a journal that has these entries.
+pub fn journal_of(entries: [Entry]) -> Text {
+  entries.map(entry => "{entry.when} {words_for(entry.event)}\n").join("")
+}
+
+fn words_for(event: Event) -> Text {
+  match event {
+    :refill(counts) => {
+      var words = "refill"
+      for slot in 0..6 {
+        if counts[slot] is some(count) { words.add(" {count}x{faces[slot]}") }
+      }
+
+      words
+    }
+    :misfeed(slot, position, misfeed) => "misfeed {faces[slot]} {misfeed.name} at {position}"
+    :withdraw(withdrawal) =>
+      "withdraw {withdrawal.amount}{if withdrawal.is_collected { "" } else { " uncollected" }}"
+  }
+}
