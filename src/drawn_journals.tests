@@ -9,7 +9,7 @@ import ./notes { Amount, Count, Slot }
 import ./shadow { Withdrawal }
 
 pub type Few = Int where 0 <= it <= 15
-pub type Near = Int where 1 <= it <= 4
+type Near = Int where 1 <= it <= 4
 
 // Few notes and small amounts, so that flaws are met and cassettes run out.
 pub type LightJournal { opening: [Few; 6], steps: List<LightStep> }
@@ -55,6 +55,47 @@ fn LightStep.events(self) -> List<Event> {
     :ask(two_hundreds, tens, is_collected) => [
       ask(200 * two_hundreds + 10 * tens + 20, is_collected),
     ]
+  }
+}
+
+// Large bundles, so that a few withdrawals use up a strap, and flaws on either side of its end.
+// These are for advice, where a refill's count only matters in being 0 or not.
+pub type HeavyJournal { first: Slot, others: [Bool?; 6], steps: HeavySteps }
+
+type Bundle = Int where 15 <= it <= 41
+type Depth = Int where 1 <= it <= 120
+
+type HeavyStep =
+  | refill(Slot, has_notes: Bool, others: [Bool?; 6])
+  | flaw(Slot, Depth, Misfeed, in_a_row: Near)
+  | ask(Slot, Bundle, tens: Few?, is_collected: Bool, times: Near)
+
+type HeavySteps = List<HeavyStep> where it.size <= 10
+
+// Each event has its own time, so that a time in the advice names just one withdrawal.
+pub fn HeavyJournal.entries(self, earlier: List<Event> = []) -> List<Entry> {
+  opening: HeavyStep = :refill(@first, true, @others)
+  var events = earlier, entries = List<Entry>()
+  for step in [opening] + @steps { events += step.events(refill_count: events.size + 1) }
+  for minute, event in events { entries.push(Entry { when: time_of(minute), event }) }
+  entries
+}
+
+fn HeavyStep.events(self, refill_count: Count) -> List<Event> {
+  match self {
+    :refill(slot, has_notes, others) => {
+      var counts: Refill = [none; 6]
+      for other in 0..6 {
+        is_filled = (if other == slot { has_notes } else { others[other] }) else continue
+        counts[other] = if is_filled { refill_count } else { 0 }
+      }
+
+      [:refill(counts)]
+    }
+    :flaw(slot, depth, misfeed, in_a_row) => flaws_in_a_row(slot, depth, misfeed, in_a_row)
+    :ask(slot, count, tens, is_collected, times) => {
+      List.filled(times, ask(count * faces[slot] + 10 * (tens else 0), is_collected))
+    }
   }
 }
 

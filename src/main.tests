@@ -2,11 +2,9 @@
 import server/scenarios { CommandResult, run_command, start_command }
 import ./advice { Advice }
 import ./command { expect_failure, fifty_1000s, only_100s, with_journal_file, with_tool }
-import ./dispenser { Misfeed }
-import ./drawn_journals { Few, Near }
+import ./drawn_journals { HeavyJournal, journal_of }
 import ./model { faces }
-import ./model_advice { Happening, model_advice, time_of }
-import ./notes { Slot }
+import ./model_advice { model_advice }
 import ./shadow { Core }
 import ./trial { try_load }
 
@@ -74,97 +72,33 @@ test "--help describes --reserve" with scenarios {
   })
 }
 
-// Large bundles, so that a few withdrawals use up a strap, and flaws on either side of its end.
-type Bundle = Int where 15 <= it <= 41
-type Depth = Int where 1 <= it <= 120
-
-type HeavyStep =
-  | refill(Slot, has_notes: Bool, others: [Bool?; 6])
-  | flaw(Slot, Depth, Misfeed, in_a_row: Near)
-  | ask(Slot, Bundle, tens: Few?, is_collected: Bool, times: Near)
-
-type HeavySteps = List<HeavyStep> where it.size <= 10
-
-fn happenings_in(first: Slot, others: [Bool?; 6], steps: [HeavyStep]) -> List<Happening> {
-  var happenings = List<Happening>()
-  opening: HeavyStep = :refill(first, true, others)
-  for step in [opening] + steps {
-    match step {
-      :refill(slot, has_notes, rest) => {
-        var refill = rest
-        refill[slot] = has_notes
-        happenings.push(:refill(refill))
-      }
-      :flaw(slot, depth, misfeed, in_a_row) => for behind in 0..in_a_row {
-        happenings.push(:flaw(slot, depth + behind, misfeed))
-      }
-      :ask(slot, count, tens, is_collected, times) => for _ in 0..times {
-        happenings.push(:ask(count * faces[slot] + 10 * (tens else 0), is_collected))
-      }
-    }
-  }
-
-  happenings
-}
-
-fn journal_of(happenings: [Happening]) -> Text {
-  var journal = ""
-  for minute, happening in happenings {
-    journal.add(time_of(minute))
-    match happening {
-      :refill(has_notes) => {
-        journal.add(" refill")
-        for slot in 0..6 {
-          count = if has_notes[slot] else continue { minute + 1 } else { 0 }
-          journal.add(" {count}x{faces[slot]}")
-        }
-      }
-      :flaw(slot, position, misfeed) => {
-        journal.add(" misfeed {faces[slot]} {misfeed.name} at {position}")
-      }
-      :ask(amount, is_collected) => {
-        journal.add(" withdraw {amount}{if is_collected { "" } else { " uncollected" }}")
-      }
-    }
-
-    journal.add("\n")
-  }
-
-  journal
-}
-
 // Each strap of a reserve takes another replay, so the largest are left to the fixed cases.
 type SmallReserve = Int where 1 <= it < 40
 type LargeReserve = Int where 40 <= it <= 250
 
-fn expect_model_advice(args: Str, reserve: Int, happenings: [Happening]) {
-  expected = model_advice(happenings, reserve)
+fn expect_model_advice(args: Str, reserve: Int, entries: [Entry]) {
+  expected = model_advice(entries, reserve)
   with_tool(() => {
-    expect run_command(args, input: journal_of(happenings)) == CommandResult { stdout: expected }
+    expect run_command(args, input: journal_of(entries)) == CommandResult { stdout: expected }
   })
 }
 
-test "the advice agrees with a model's" (first: Slot, others: [Bool?; 6], steps: HeavySteps)
-    with scenarios {
-  expect_model_advice("--advise", 40, happenings_in(first, others, steps))
+test "the advice agrees with a model's" (drawn: HeavyJournal) with scenarios {
+  expect_model_advice("--advise", 40, drawn.entries())
 }
 
 test "the advice for a small reserve agrees with a model's" (
-  first: Slot,
-  others: [Bool?; 6],
-  steps: HeavySteps,
+  drawn: HeavyJournal,
   reserve: SmallReserve,
 ) with scenarios {
-  expect_model_advice("--advise --reserve {reserve}", reserve, happenings_in(first, others, steps))
+  expect_model_advice("--advise --reserve {reserve}", reserve, drawn.entries())
 }
 
 test "the advice for a large reserve agrees with a model's" (
-  first: Slot,
-  others: [Bool?; 6],
-  steps: HeavySteps,
+  drawn: HeavyJournal,
   reserve: LargeReserve,
 ) with scenarios {
-  expect_model_advice("--advise --reserve {reserve}", reserve, happenings_in(first, others, steps))
+  expect_model_advice("--advise --reserve {reserve}", reserve, drawn.entries())
 }
 
 fn advised_list(advised: Str, core: Str) -> Text {
@@ -188,12 +122,10 @@ fn refusals_for_notes(summary: Str, core: Str) -> List<Text> {
 }
 
 test "an advised load that's pasted after --load lasts, and full cassettes would pay nobody else" (
-  first: Slot,
-  others: [Bool?; 6],
-  steps: HeavySteps,
+  drawn: HeavyJournal,
   is_old: Bool,
 ) with scenarios {
-  journal = journal_of(happenings_in(first, others, steps))
+  journal = journal_of(drawn.entries())
   core = if is_old { "old" } else { "new" }
   with_tool(() => {
     advised = run_command("--advise", input: journal).stdout
@@ -215,14 +147,12 @@ test "an advised load that's pasted after --load lasts, and full cassettes would
 }
 
 test "an advised load keeps the chosen reserve after --load, and pays as many as full cassettes" (
-  first: Slot,
-  others: [Bool?; 6],
-  steps: HeavySteps,
+  drawn: HeavyJournal,
   small: SmallReserve?,
   large: LargeReserve,
 ) with scenarios {
   reserve: Int = small else large
-  journal = journal_of(happenings_in(first, others, steps))
+  journal = journal_of(drawn.entries())
   with_tool(() => {
     advised = run_command("--advise --reserve {reserve}", input: journal).stdout
     for core in ["old", "new"] {
@@ -262,33 +192,28 @@ fn counts_left(report: Str, core: Core) -> List<(Text, Int)> {
 
 // The words are the same for any load that's turned down, and 9900 notes take too long to use up.
 test "what's said of a load that's turned down is what --load shows" (
-  first: Slot,
-  others: [Bool?; 6],
-  steps: HeavySteps,
+  drawn: HeavyJournal,
   reserve: SmallReserve,
 ) with scenarios {
   core = each(Core.all)
 
   // Every note is loaded once, so that `--load` can list them all.
-  opening: List<Happening> = [:refill([true; 6]), :refill([false; 6])]
-  text = journal_of(opening + happenings_in(first, others, steps))
-  var events = Journal.new()
-  for line in text.lines() { events.add_line(line) }
+  entries = drawn.entries(earlier: [:refill([1; 6]), :refill([0; 6])])
   load: Load = [100; 6]
-  trial = try_load(:on_paper, core, load, events.entries, reserve)
+  trial = try_load(:on_paper, core, load, entries, reserve)
   said = Advice { load, reserve, trial }.describe(core).cut_text("no load found: ").1 else return
   when = said.trim().last_bytes(16)
   with_tool(() => {
     args = "--load {faces.map(face => "100x{face}").join(",")}"
     match said.words().list() {
       [note, "fall", "below", ..] => {
-        so_far = text.lines().filter(line => line.first_bytes(16) <= when).join("\n")
+        so_far = journal_of(entries.filter(entry => entry.when <= when))
         report = run_command("--summary {args}", input: so_far).stdout
         fallen = counts_left(report, core).filter(((_, left)) => left < reserve)
         expect fallen.first() is some((smallest, _)) and smallest == note
       }
       ["too", "few", note, ..] => {
-        report = run_command(args, input: text).stdout
+        report = run_command(args, input: journal_of(entries)).stdout
         expect counts_left(report, core).all(((_, left)) => left >= reserve)
         description = (report.cut_text("{when} withdraw").1 else "").cut_text("\n\n").0
         account = (description.cut_text("{core.label}  ").1 else "").cut('\n').0

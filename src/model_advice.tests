@@ -1,15 +1,10 @@
 // The advice that a journal should get, worked out from README.md's steps on a model machine. Each
 // replay notes every withdrawal, and the advice is read from those notes afterward.
-import ./dispenser { Misfeed }
+import ./journal { Entry }
 import ./machine { Refill }
 import ./model { Model, faces }
 import ./notes { Notes, Slot }
 import ./shadow { Core }
-
-// In a refill, a count is only ever 0 or not, since the load takes its place.
-pub type Happening = refill([Bool?; 6]) | flaw(Slot, Int, Misfeed) | ask(Int, is_collected: Bool)
-
-pub fn time_of(minute: Int) -> Text { "2027-01-04 09:{minute.zero_pad(2)}" }
 
 data Visit {
   when: Text,
@@ -21,33 +16,33 @@ data Visit {
   wanting: List<Slot>,
 }
 
-fn visits(core: Core, load: Notes, happenings: [Happening], reserve: Int) -> List<Visit> {
+fn visits(core: Core, load: Notes, entries: [Entry], reserve: Int) -> List<Visit> {
   var model = Model.new(core), said = no_load, seen = List<Visit>()
-  for minute, happening in happenings {
-    match happening {
-      :refill(has_notes) => {
+  for entry in entries {
+    match entry.event {
+      :refill(written) => {
         var counts: Refill = [none; 6]
         for slot in 0..6 {
-          said[slot] = if has_notes[slot] else continue { load[slot] } else { 0 }
+          said[slot] = if (written[slot] else continue) == 0 { 0 } else { load[slot] }
           counts[slot] = said[slot]
         }
 
         model.refill(counts)
       }
-      :flaw(slot, position, misfeed) => model.flaw(slot, position, misfeed)
-      :ask(amount, _) => {
+      :misfeed(slot, position, misfeed) => model.flaw(slot, position, misfeed)
+      :withdraw(asked) => {
         before = model.stock()
-        bundle = model.withdraw(amount)
+        bundle = model.withdraw(asked.amount)
         after = model.stock()
         short = every_slot.filter(slot => said[slot] != 0 and after[slot] < reserve)
         is_refused = bundle is none
         wanting = if is_refused and not model.has_given_up {
-          too_few(core, amount, after)
+          too_few(core, asked.amount, after)
         } else {
           List<Slot>()
         }
 
-        seen.push(Visit { when: time_of(minute), said, before, after, is_refused, short, wanting })
+        seen.push(Visit { when: entry.when, said, before, after, is_refused, short, wanting })
       }
     }
   }
@@ -70,19 +65,19 @@ fn too_few(core: Core, amount: Int, left: Notes) -> List<Slot> {
 const no_load: Notes = [0; 6]
 const every_slot: List<Slot> = [0, 1, 2, 3, 4, 5]
 
-pub fn model_advice(happenings: [Happening], reserve: Int) -> Text {
-  "old  {advice_for(:older, happenings, reserve)}new  {advice_for(:newer, happenings, reserve)}"
+pub fn model_advice(entries: [Entry], reserve: Int) -> Text {
+  "old  {advice_for(:older, entries, reserve)}new  {advice_for(:newer, entries, reserve)}"
 }
 
 // An hour's journal can't use up 9900 notes, so test/advice.sh has the cases that do.
-fn advice_for(core: Core, happenings: [Happening], reserve: Int) -> Text {
+fn advice_for(core: Core, entries: [Entry], reserve: Int) -> Text {
   covered = every_slot.filter(slot => {
-    happenings.any(happening => happening is :refill(has_notes) and has_notes[slot] == true)
+    entries.any(entry => entry.event is :refill(written) and (written[slot] else 0) != 0)
   })
 
   var load = no_load
   for slot in covered { load[slot] = 100 }
-  var seen = visits(core, load, happenings, reserve)
+  var seen = visits(core, load, entries, reserve)
   loop {
     if seen.first_where(visit => not visit.short.is_empty()) is some(visit) {
       for slot in visit.short { load[slot] += 100 }
@@ -92,7 +87,7 @@ fn advice_for(core: Core, happenings: [Happening], reserve: Int) -> Text {
       break
     }
 
-    seen = visits(core, load, happenings, reserve)
+    seen = visits(core, load, entries, reserve)
   }
 
   for slot in covered {
