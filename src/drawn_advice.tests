@@ -8,6 +8,7 @@ import ./journal { Entry }
 import ./loads { Load }
 import ./model { faces }
 import ./model_advice { model_advice }
+import ./printed_tables { Tables, read_tables }
 import ./shadow { Core }
 import ./trial { try_load }
 
@@ -40,49 +41,50 @@ test "the advice for a large reserve agrees with a model's" (
   expect_model_advice("--advise --reserve {reserve}", reserve, drawn.entries())
 }
 
-fn advised_list(advised: Str, core: Str) -> Text {
-  (advised.cut_text("{core}  load ").1 else panic("no load was found")).cut(':').0
+fn advised_list(advised: Str, core: Core) -> Text {
+  (advised.cut_text("{core.label}  load ").1 else panic("no load was found")).cut(':').0
 }
 
 fn filled_up(list: Str) -> Text {
   list.split(',').map(item => "9999x{item.cut('x').1 else ""}").join(",")
 }
 
-// One core's refusals for lack of notes, in a summary.
-fn refusals_for_notes(summary: Str, core: Str) -> List<Text> {
-  var counts = List<Text>()
-  for line in summary.lines() {
-    if not line.starts_with("refused") or line.contains("misfeeds") { continue }
-    words = line.words().list()
-    counts.push(words[words.size - if core == "old" { 2 } else { 1 }])
-  }
+fn tables_under(list: Str, journal: Str, core: Core) -> Tables {
+  ran = run_command("--summary --load {list}", input: journal)
+  expect ran.exit_code == 0
+  read_tables(ran.stdout, core)
+}
 
-  counts
+// Pastes each core's advice after `--load`, and compares that replay with one from full cassettes.
+fn expect_advice_to_last(args: Str, reserve: Int, entries: [Entry]) {
+  journal = journal_of(entries)
+  with_tool(() => {
+    advice = run_command(args, input: journal).stdout
+    for core in Core.all {
+      list = advised_list(advice, core)
+      advised = tables_under(list, journal, core)
+      full = tables_under(filled_up(list), journal, core)
+
+      // A cassette is at its lowest before a refill or at the end, which is when it's in a table.
+      for row in advised.cassettes {
+        expect not row.has_run_out and (row.loaded == 0 or row.left >= reserve)
+      }
+
+      expect advised.total("bundles presented") >= full.total("bundles presented")
+
+      // With less than a full bundle left, the same customer may be refused for another reason.
+      if reserve < 40 { continue }
+      for label in ["refused, no combination exists", "refused, though it had the notes"] {
+        expect advised.total(label) == full.total(label)
+      }
+    }
+  })
 }
 
 test "an advised load that's pasted after --load lasts, and full cassettes would pay nobody else" (
   drawn: HeavyJournal,
-  is_old: Bool,
 ) with scenarios {
-  journal = journal_of(drawn.entries())
-  core = if is_old { "old" } else { "new" }
-  with_tool(() => {
-    advised = run_command("--advise", input: journal).stdout
-    list = advised_list(advised, core)
-    ran = run_command("--summary --load {list}", input: journal)
-    expect ran.exit_code == 0
-
-    // A cassette is at its lowest before a refill or at the end, which is when it's in a table.
-    for line in ran.stdout.lines() {
-      [_, label, loaded, _, _, _, left, ran_out, ..] = line.words().list() else continue
-      if label != core { continue }
-      expect ran_out == "-" and (loaded == "0" or left.to_int() is some(count) and count >= 40)
-    }
-
-    with_full = run_command("--summary --load {filled_up(list)}", input: journal).stdout
-    expect refusals_for_notes(ran.stdout, core).size == 2
-    expect refusals_for_notes(ran.stdout, core) == refusals_for_notes(with_full, core)
-  })
+  expect_advice_to_last("--advise", 40, drawn.entries())
 }
 
 test "an advised load keeps the chosen reserve after --load, and pays as many as full cassettes" (
@@ -91,42 +93,7 @@ test "an advised load keeps the chosen reserve after --load, and pays as many as
   large: LargeReserve,
 ) with scenarios {
   reserve: Int = small else large
-  journal = journal_of(drawn.entries())
-  with_tool(() => {
-    advised = run_command("--advise --reserve {reserve}", input: journal).stdout
-    for core in ["old", "new"] {
-      list = advised_list(advised, core)
-      summary = run_command("--summary --load {list}", input: journal).stdout
-      for line in summary.lines() {
-        [_, label, loaded, _, _, _, left, ran_out, ..] = line.words().list() else continue
-        if label != core { continue }
-        expect ran_out == "-"
-          and (loaded == "0" or left.to_int() is some(count) and count >= reserve)
-      }
-
-      with_full = run_command("--summary --load {filled_up(list)}", input: journal).stdout
-      expect bundles_presented(summary, core) >= bundles_presented(with_full, core)
-    }
-  })
-}
-
-fn bundles_presented(summary: Str, core: Str) -> Int {
-  counts =
-    (summary.cut_text("bundles presented").1 else panic("there are no totals")).words().list()
-  counts[if core == "old" { 0 } else { 1 }].to_int() else panic("a total is a number")
-}
-
-// What one core's loaded cassettes have left, by note, in each table of `report`.
-fn counts_left(report: Str, core: Core) -> List<(Text, Int)> {
-  var counts = List<(Text, Int)>()
-  for line in report.lines() {
-    [note, label, loaded, _, _, _, left, _, ..] = line.words().list() else continue
-    if label == core.label and loaded.to_int() is some(count) and count > 0 {
-      counts.push(("{note}s", left.to_int() else panic("a count is a number")))
-    }
-  }
-
-  counts
+  expect_advice_to_last("--advise --reserve {reserve}", reserve, drawn.entries())
 }
 
 // The words are the same for any load that's turned down, and 9900 notes take too long to use up.
@@ -143,17 +110,18 @@ test "what's said of a load that's turned down is what --load shows" (
   said = Advice { load, reserve, trial }.describe(core).cut_text("no load found: ").1 else return
   when = said.trim().last_bytes(16)
   with_tool(() => {
-    args = "--load {faces.map(face => "100x{face}").join(",")}"
+    list = faces.map(face => "100x{face}").join(",")
     match said.words().list() {
       [note, "fall", "below", ..] => {
         so_far = journal_of(entries.filter(entry => entry.when <= when))
-        report = run_command("--summary {args}", input: so_far).stdout
-        fallen = counts_left(report, core).filter(((_, left)) => left < reserve)
-        expect fallen.first() is some((smallest, _)) and smallest == note
+        rows = tables_under(list, so_far, core).cassettes
+        expect rows.first_where(row => row.loaded > 0 and row.left < reserve) is some(smallest)
+          and "{smallest.note}s" == note
       }
       ["too", "few", note, ..] => {
-        report = run_command(args, input: journal_of(entries)).stdout
-        expect counts_left(report, core).all(((_, left)) => left >= reserve)
+        report = run_command("--load {list}", input: journal_of(entries)).stdout
+        expect read_tables(report, core).cassettes
+          .all(row => row.loaded == 0 or row.left >= reserve)
         description = (report.cut_text("{when} withdraw").1 else "").cut_text("\n\n").0
         account = (description.cut_text("{core.label}  ").1 else "").cut('\n').0
         expect account.starts_with("refused")
