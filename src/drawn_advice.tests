@@ -3,11 +3,12 @@
 import server/scenarios { CommandResult, run_command }
 import ./advice { Advice }
 import ./command { with_tool }
-import ./drawn_journals { HeavyJournal, journal_of }
-import ./journal { Entry }
+import ./drawn_journals { HeavyJournal, ask, journal_of, swap_one }
+import ./journal { Entry, Event }
 import ./loads { Load }
 import ./model { faces }
 import ./model_advice { model_advice }
+import ./notes { Slot }
 import ./printed_tables { Tables, read_tables }
 import ./shadow { Core }
 import ./trial { try_load }
@@ -97,14 +98,8 @@ test "an advised load keeps the chosen reserve after --load, and pays as many as
 }
 
 // The words are the same for any load that's turned down, and 9900 notes take too long to use up.
-test "what's said of a load that's turned down is what --load shows" (
-  drawn: HeavyJournal,
-  reserve: SmallReserve,
-) with scenarios {
-  core = each(Core.all)
-
-  // Every note is loaded once, so that `--load` can list them all.
-  entries = drawn.entries(earlier: [:refill([1; 6]), :refill([0; 6])])
+// So this tries 100 of each note, and the journal has to load them all.
+fn expect_true_reason(core: Core, reserve: Int, entries: [Entry]) {
   load: Load = [100; 6]
   trial = try_load(:on_paper, core, load, entries, reserve)
   said = Advice { load, reserve, trial }.describe(core).cut_text("no load found: ").1 else return
@@ -134,4 +129,25 @@ test "what's said of a load that's turned down is what --load shows" (
       else => panic("no reason was given")
     }
   })
+}
+
+// Loads every note once, so that `--load` can list them all.
+const load_and_unload: List<Event> = [:refill([1; 6]), :refill([0; 6])]
+
+test "what's said of a load that's turned down is what --load shows" (
+  drawn: HeavyJournal,
+  reserve: SmallReserve,
+) with scenarios {
+  expect_true_reason(each(Core.all), reserve, drawn.entries(earlier: load_and_unload))
+}
+
+// Few drawn journals have such a customer. This one asks for 21 notes when 20 are left.
+test "what's said is what --load shows, after a customer for whom there were too few" (
+  slot: Slot,
+  drawn: HeavyJournal,
+  reserve: SmallReserve,
+) with scenarios {
+  customers = [40, 40, 21].map(count => ask(count * faces[slot]))
+  earlier = load_and_unload + [swap_one(slot, 1)] + customers
+  expect_true_reason(each(Core.all), reserve, drawn.entries(earlier))
 }
