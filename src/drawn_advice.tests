@@ -3,7 +3,7 @@
 import server/scenarios { CommandResult, run_command }
 import ./advice { Advice }
 import ./command { with_tool }
-import ./drawn_journals { HeavyJournal, ask, journal_of, swap_one }
+import ./drawn_journals { HeavySteps, ask, heavy_entries, journal_of, swap_one }
 import ./journal { Entry, Event }
 import ./loads { Load }
 import ./model { faces }
@@ -24,22 +24,27 @@ fn expect_model_advice(args: Str, reserve: Int, entries: [Entry]) {
   })
 }
 
-test "the advice agrees with a model's" (drawn: HeavyJournal) with scenarios {
-  expect_model_advice("--advise", 40, drawn.entries())
+test "the advice agrees with a model's" (first: Slot, others: [Bool?; 6], steps: HeavySteps)
+    with scenarios {
+  expect_model_advice("--advise", 40, heavy_entries(first, others, steps))
 }
 
 test "the advice for a small reserve agrees with a model's" (
-  drawn: HeavyJournal,
+  first: Slot,
+  others: [Bool?; 6],
+  steps: HeavySteps,
   reserve: SmallReserve,
 ) with scenarios {
-  expect_model_advice("--advise --reserve {reserve}", reserve, drawn.entries())
+  expect_model_advice("--advise --reserve {reserve}", reserve, heavy_entries(first, others, steps))
 }
 
 test "the advice for a large reserve agrees with a model's" (
-  drawn: HeavyJournal,
+  first: Slot,
+  others: [Bool?; 6],
+  steps: HeavySteps,
   reserve: LargeReserve,
 ) with scenarios {
-  expect_model_advice("--advise --reserve {reserve}", reserve, drawn.entries())
+  expect_model_advice("--advise --reserve {reserve}", reserve, heavy_entries(first, others, steps))
 }
 
 fn advised_list(advised: Str, core: Core) -> Text {
@@ -83,18 +88,26 @@ fn expect_advice_to_last(args: Str, reserve: Int, entries: [Entry]) {
 }
 
 test "an advised load that's pasted after --load lasts, and full cassettes would pay nobody else" (
-  drawn: HeavyJournal,
+  first: Slot,
+  others: [Bool?; 6],
+  steps: HeavySteps,
 ) with scenarios {
-  expect_advice_to_last("--advise", 40, drawn.entries())
+  expect_advice_to_last("--advise", 40, heavy_entries(first, others, steps))
 }
 
 test "an advised load keeps the chosen reserve after --load, and pays as many as full cassettes" (
-  drawn: HeavyJournal,
+  first: Slot,
+  others: [Bool?; 6],
+  steps: HeavySteps,
   small: SmallReserve?,
   large: LargeReserve,
 ) with scenarios {
   reserve: Int = small else large
-  expect_advice_to_last("--advise --reserve {reserve}", reserve, drawn.entries())
+  expect_advice_to_last(
+    "--advise --reserve {reserve}",
+    reserve,
+    heavy_entries(first, others, steps),
+  )
 }
 
 // The words are the same for any load that's turned down, and 9900 notes take too long to use up.
@@ -135,19 +148,25 @@ fn expect_true_reason(core: Core, reserve: Int, entries: [Entry]) {
 const load_and_unload: List<Event> = [:refill([1; 6]), :refill([0; 6])]
 
 test "what's said of a load that's turned down is what --load shows" (
-  drawn: HeavyJournal,
+  first: Slot,
+  others: [Bool?; 6],
+  steps: HeavySteps,
   reserve: SmallReserve,
 ) with scenarios {
-  expect_true_reason(each(Core.all), reserve, drawn.entries(earlier: load_and_unload))
+  entries = heavy_entries(first, others, steps, earlier: load_and_unload)
+  expect_true_reason(each(Core.all), reserve, entries)
 }
 
 // Few drawn journals have such a customer. This one asks for 21 notes when 20 are left.
 test "what's said is what --load shows, after a customer for whom there were too few" (
   slot: Slot,
-  drawn: HeavyJournal,
+  first: Slot,
+  others: [Bool?; 6],
+  steps: HeavySteps,
   reserve: SmallReserve,
 ) with scenarios {
   customers = [40, 40, 21].map(count => ask(count * faces[slot]))
   earlier = load_and_unload + [swap_one(slot, 1)] + customers
-  expect_true_reason(each(Core.all), reserve, drawn.entries(earlier))
+  entries = heavy_entries(first, others, steps, earlier)
+  expect_true_reason(each(Core.all), reserve, entries)
 }

@@ -1,5 +1,8 @@
 // Journals for the tests that have generated inputs. A step is only a way to draw likely events,
-// and everything outside this file works with the events themselves.
+// and only this file looks inside one.
+//
+// A test should take its steps as a parameter of their own. Inside a record, a list is drawn much
+// shorter, and the test finds fewer bugs.
 import time
 import ./dispenser { Misfeed, Position }
 import ./journal { Entry, Event }
@@ -11,11 +14,9 @@ import ./shadow { Withdrawal }
 pub type Few = Int where 0 <= it <= 15
 type Near = Int where 1 <= it <= 4
 
-// Few notes and small amounts, so that flaws are met and cassettes run out.
-pub type LightJournal { opening: [Few; 6], steps: List<LightStep> }
-
-// `ask_for` requests what some notes add up to, which can usually be paid, and `ask` any amount.
-type LightStep =
+// Few notes and small amounts, so that flaws are met and cassettes run out. `ask_for` requests what
+// some notes add up to, which can usually be paid, and `ask` any amount.
+pub type LightStep =
   | swap(Slot, Few)
   | refill(Slot, Few, others: [Few?; 6])
   | flaw(Slot, Near, Misfeed)
@@ -24,19 +25,17 @@ type LightStep =
   | ask(two_hundreds: Few, tens: Few, is_collected: Bool)
 
 // The events of one step share a time.
-pub fn LightJournal.entries(self) -> List<Entry> {
+pub fn light_entries(opening: [Few; 6], steps: [LightStep]) -> List<Entry> {
   var counts: Refill = [none; 6]
-  for slot, count in @opening { counts[slot] = count }
+  for slot, count in opening { counts[slot] = count }
 
   var entries: List<Entry> = [Entry { when: time_of(0), event: :refill(counts) }]
-  for at, step in @steps {
+  for at, step in steps {
     for event in step.events() { entries.push(Entry { when: time_of(at + 1), event }) }
   }
 
   entries
 }
-
-pub fn LightJournal.events(self) -> List<Event> { @entries().map(entry => entry.event) }
 
 fn LightStep.events(self) -> List<Event> {
   match self {
@@ -58,25 +57,28 @@ fn LightStep.events(self) -> List<Event> {
   }
 }
 
-// Large bundles, so that a few withdrawals use up a strap, and flaws on either side of its end.
-// These are for advice, where a refill's count only matters in being 0 or not.
-pub type HeavyJournal { first: Slot, others: [Bool?; 6], steps: HeavySteps }
-
 type Bundle = Int where 15 <= it <= 41
 type Depth = Int where 1 <= it <= 120
 
-type HeavyStep =
+// Large bundles, so that a few withdrawals use up a strap, and flaws on either side of its end.
+// These are for advice, where a refill's count only matters in being 0 or not.
+pub type HeavyStep =
   | refill(Slot, has_notes: Bool, others: [Bool?; 6])
   | flaw(Slot, Depth, Misfeed, in_a_row: Near)
   | ask(Slot, Bundle, tens: Few?, is_collected: Bool, times: Near)
 
-type HeavySteps = List<HeavyStep> where it.size <= 10
+pub type HeavySteps = List<HeavyStep> where it.size <= 10
 
 // Each event has its own time, so that a time in the advice names just one withdrawal.
-pub fn HeavyJournal.entries(self, earlier: List<Event> = []) -> List<Entry> {
-  opening: HeavyStep = :refill(@first, true, @others)
+pub fn heavy_entries(
+  first: Slot,
+  others: [Bool?; 6],
+  steps: [HeavyStep],
+  earlier: List<Event> = [],
+) -> List<Entry> {
+  opening: HeavyStep = :refill(first, true, others)
   var events = earlier, entries = List<Entry>()
-  for step in [opening] + @steps { events += step.events(refill_count: events.size + 1) }
+  for step in [opening] + steps { events += step.events(refill_count: events.size + 1) }
   for minute, event in events { entries.push(Entry { when: time_of(minute), event }) }
   entries
 }

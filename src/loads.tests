@@ -1,7 +1,7 @@
 // Notes are listed as [20s, 50s, 100s, 200s, 500s, 1000s].
 import server/scenarios { CommandResult, run_command }
 import ./command { expect_failure, expect_output, only_100s, with_tool }
-import ./drawn_journals { Few, LightJournal, journal_of }
+import ./drawn_journals { Few, LightStep, journal_of, light_entries }
 import ./model { faces }
 import ./model_report { model_report }
 
@@ -117,20 +117,22 @@ fn edited_by_hand(take entries: List<Entry>, load: [Few?; 6]) -> List<Entry>? {
 }
 
 test "a load gives the report of a journal that's edited by hand" (
-  drawn: LightJournal,
+  opening: [Few; 6],
+  steps: List<LightStep>,
   slot: Slot,
   count: Few,
   others: [Few?; 6],
   is_summary: Bool,
 ) with scenarios {
+  written = light_entries(opening, steps)
   var load = others, items = List<Text>()
   load[slot] = count
   for listed in [3, 0, 5, 1, 4, 2] { items.push("{load[listed] else continue}x{faces[listed]}") }
 
   with_tool(() => {
     summary = if is_summary { " --summary" } else { "" }
-    ran = run_command("--load {items.join(",")}{summary}", input: journal_of(drawn.entries()))
-    if edited_by_hand(drawn.entries(), load) is some(by_hand) {
+    ran = run_command("--load {items.join(",")}{summary}", input: journal_of(written))
+    if edited_by_hand(written, load) is some(by_hand) {
       expect ran == CommandResult { stdout: model_report(by_hand, is_summary) }
       expect ran == run_command(summary.trim(), input: journal_of(by_hand))
     } else {

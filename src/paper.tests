@@ -1,5 +1,5 @@
 // A machine on paper has to do just what one in C does.
-import ./drawn_journals { LightJournal, ask, flaws_in_a_row, swap_one }
+import ./drawn_journals { Few, LightStep, ask, flaws_in_a_row, light_entries, swap_one }
 import ./journal { Event }
 import ./machine { Machine }
 import ./shadow { Core, serve }
@@ -23,8 +23,8 @@ fn expect_same_as_c(core: Core, events: [Event]) {
   }
 }
 
-test "paper and C serve every customer alike" (drawn: LightJournal) {
-  expect_same_as_c(each(Core.all), drawn.events())
+test "paper and C serve every customer alike" (opening: [Few; 6], steps: List<LightStep>) {
+  expect_same_as_c(each(Core.all), light_entries(opening, steps).map(entry => entry.event))
 }
 
 test "they agree on each way to flaw three notes of a cassette that runs out" {

@@ -1,7 +1,7 @@
 // Whole reports, from the first description to the totals.
 import server/scenarios { CommandResult, run_command }
 import ./command { expect_output, with_tool }
-import ./drawn_journals { LightJournal, journal_of }
+import ./drawn_journals { Few, LightStep, journal_of, light_entries }
 import ./model_report { model_report }
 
 test "three misfeeds cost the old core its customer and three stacks" with scenarios {
@@ -113,9 +113,12 @@ test "a later flaw replaces an earlier one, and no flaw reaches past the last no
   )
 }
 
-test "the whole report agrees with a model's" (drawn: LightJournal, is_summary: Bool)
-    with scenarios {
-  entries = drawn.entries()
+test "the whole report agrees with a model's" (
+  opening: [Few; 6],
+  steps: List<LightStep>,
+  is_summary: Bool,
+) with scenarios {
+  entries = light_entries(opening, steps)
   with_tool(() => {
     ran = run_command(if is_summary { "--summary" } else { "" }, input: journal_of(entries))
     expect ran == CommandResult { stdout: model_report(entries, is_summary) }

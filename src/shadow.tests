@@ -1,5 +1,5 @@
 // Notes are listed as [20s, 50s, 100s, 200s, 500s, 1000s].
-import ./drawn_journals { LightJournal }
+import ./drawn_journals { Few, LightStep, light_entries }
 import ./model { Model }
 
 test "the old core overlooks a combination that the new one pays" {
@@ -32,11 +32,14 @@ test "both machines get the same flawed notes, and only the old core gives up" {
   expect served.newer.rejected() == [0, 0, 3, 0, 0, 0]
 }
 
-test "both machines agree with a model that follows each note" (drawn: LightJournal) {
+test "both machines agree with a model that follows each note" (
+  opening: [Few; 6],
+  steps: List<LightStep>,
+) {
   core = each(Core.all)
   var shadow = Shadow.new(), model = Model.new(core)
-  for event in drawn.events() {
-    match event {
+  for entry in light_entries(opening, steps) {
+    match entry.event {
       :refill(refill) => {
         shadow.refill(refill)
         model.refill(refill)
