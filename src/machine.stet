@@ -1,18 +1,16 @@
-// One cash machine: the C mechanics, and books that say where its notes should be.
+// One cash machine: its works, and books that say where its notes should be.
 //
 // Nothing can be proved about C, so the claims are about the books. Each move is made in both, and
-// then the C counters have to match the books. A machine on paper has the same books and no C,
-// which makes it many times faster.
-import ./dispenser { Counts, Dispenser, Feed, Mechanics, Misfeed, Position, Reply }
+// then the works are audited against the books.
+import ./dispenser { Counts, Feed, Mechanics, Misfeed, Position, Reply }
 import ./notes { Amount, Count, Notes, Slot, max_bundle, no_notes, note_count, slots, value }
 import ./paper { Paper }
+import ./works { Works }
 
 // The count in each cassette that the crew swaps in, or none for a slot that they leave alone.
 pub type Refill = [Count?; slots]
 
 pub type Kind = in_c | on_paper
-
-type Works = in_c(Mechanics) | on_paper(Paper)
 
 pub type Machine {
   works: Works,
@@ -57,14 +55,6 @@ pub spec fn Machine.has_only_fed_since(self, before: Machine) -> Bool {
     }
 }
 
-// The test that's run on the old core. The claims don't use it, so that they'd catch a slip in it.
-fn has_only_fed(before: Counts, after: Counts) -> Bool {
-  after.uncollected == before.uncollected and after.paid == before.paid and every slot in 0..slots {
-    after.cassettes[slot] <= before.cassettes[slot]
-      and after.rejected[slot] >= before.rejected[slot]
-  }
-}
-
 // The crew swaps cassettes, and takes away the old ones and what's in the bin.
 pub fn Machine.refill(edit self, refill: Refill) {
   require @counts.stacker == no_notes and @counts.tray == no_notes
@@ -77,33 +67,22 @@ pub fn Machine.refill(edit self, refill: Refill) {
   claim @counts == Counts { cassettes: @loaded }
 
   // Flaws leave with their cassette, so it matters which are swapped even if the counts stay.
-  claim before Dispenser.load(_, slot, count) { refill[slot] == count }
-  claim before Paper.swap_cassette(_, slot) { refill[slot] is not none }
+  claim before Works.swap_cassette(_, slot, count) { refill[slot] == count }
   claim every slot in 0..slots {
-    if refill[slot] is some(count) {
-      if @is_in_c() {
-        Dispenser.load(_, slot, count) called
-      } else {
-        Paper.swap_cassette(_, slot) called
-      }
-    }
+    if refill[slot] is some(count) { Works.swap_cassette(_, slot, count) called }
   }
 
   var cassettes = @counts.cassettes
   for slot in 0..slots {
     count = refill[slot] else continue
-    match edit @works {
-      :in_c(mechanics) => mechanics.load(slot, count)
-      :on_paper(paper) => paper.swap_cassette(slot)
-    }
-
+    @works.swap_cassette(slot, count)
     cassettes[slot] = count
   }
 
-  if edit @works is :in_c(mechanics) { mechanics.settle() }
+  @works.sweep(:settle)
   @loaded = cassettes
   @counts = Counts { cassettes }
-  @audit()
+  @works.audit(@counts)
 }
 
 // Makes a note misfeed when it's picked. Neither core can see that coming.
@@ -111,19 +90,11 @@ pub fn Machine.flaw(edit self, slot: Slot, position: Position, misfeed: Misfeed)
   claim @counts == old @counts and @loaded == old @loaded
 
   // The books know nothing of flaws, so no audit would notice one that went astray.
-  claim if @is_in_c() {
-    Dispenser.flaw.calls.size == 1 and Dispenser.flaw(_, slot, position, misfeed) called
-  } else {
-    Paper.flaw.calls.size == 1
-      and Paper.flaw(_, slot, @counts.cassettes[slot], position, misfeed) called
-  }
+  claim Works.flaw.calls.size == 1
+    and Works.flaw(_, slot, @counts.cassettes[slot], position, misfeed) called
 
-  match edit @works {
-    :in_c(mechanics) => mechanics.flaw(slot, position, misfeed)
-    :on_paper(paper) => paper.flaw(slot, @counts.cassettes[slot], position, misfeed)
-  }
-
-  @audit()
+  @works.flaw(slot, @counts.cassettes[slot], position, misfeed)
+  @works.audit(@counts)
 }
 
 pub fn Machine.pick(edit self, slot: Slot) -> Feed {
@@ -139,18 +110,11 @@ pub fn Machine.pick(edit self, slot: Slot) -> Feed {
       and @counts.rejected[other] == before.rejected[other] + misfed
   }
 
-  // A misfeed is only ever what the mechanics reported.
-  claim if @is_in_c() {
-    Dispenser.pick.calls.size == 1 and Dispenser.pick(_, slot) returned result
-  } else {
-    Paper.feed(_, slot, (old @counts).cassettes[slot]) returned result
-  }
+  // A misfeed is only ever what the works reported.
+  claim Works.pick.calls.size == 1
+    and Works.pick(_, slot, (old @counts).cassettes[slot]) returned result
 
-  feed = match edit @works {
-    :in_c(mechanics) => mechanics.pick(slot)
-    :on_paper(paper) => paper.feed(slot, @counts.cassettes[slot])
-  }
-
+  feed = @works.pick(slot, @counts.cassettes[slot])
   match feed {
     :stacked => {
       @counts.cassettes[slot] -= 1
@@ -162,7 +126,7 @@ pub fn Machine.pick(edit self, slot: Slot) -> Feed {
     }
   }
 
-  @audit()
+  @works.audit(@counts)
   feed
 }
 
@@ -173,31 +137,31 @@ pub fn Machine.purge(edit self) {
     @counts.rejected[slot] == (old @counts).rejected[slot] + (old @counts).stacker[slot]
   }
 
-  if edit @works is :in_c(mechanics) { mechanics.purge() }
+  @works.sweep(:purge)
   move_all(edit @counts.stacker, edit @counts.rejected)
-  @audit()
+  @works.audit(@counts)
 }
 
 pub fn Machine.present(edit self) {
   proved require @counts.tray == no_notes
   claim @counts == Counts { ..old @counts, stacker: no_notes, tray: (old @counts).stacker }
 
-  if edit @works is :in_c(mechanics) { mechanics.present() }
+  @works.sweep(:present)
   move_all(edit @counts.stacker, edit @counts.tray)
-  @audit()
+  @works.audit(@counts)
 }
 
 pub fn Machine.collect(edit self) {
-  if edit @works is :in_c(mechanics) { mechanics.collect() }
+  @works.sweep(:collect)
   move_all(edit @counts.tray, edit @counts.paid)
-  @audit()
+  @works.audit(@counts)
 }
 
 // Pulls back a bundle that nobody took.
 pub fn Machine.retract(edit self) {
-  if edit @works is :in_c(mechanics) { mechanics.retract() }
+  @works.sweep(:retract)
   move_all(edit @counts.tray, edit @counts.uncollected)
-  @audit()
+  @works.audit(@counts)
 }
 
 // The old core makes its own moves, so the books take its counts once they've kept to the rules.
@@ -208,19 +172,17 @@ pub fn Machine.run_old_core(edit self, amount: Amount) -> Reply {
   claim note_count(@counts.tray) <= max_bundle
 
   // The reply is the old core's own, to one request for this amount.
-  claim if @is_in_c() {
-    Dispenser.run_old_core.calls.size == 1 and Dispenser.run_old_core(_, amount) returned result
-  } else {
-    Paper.run_old_core.calls.size == 1 and Paper.run_old_core(_, _, amount) returned result
-  }
+  claim Works.run_old_core.calls.size == 1 and Works.run_old_core(_, _, amount) returned result
 
   var counters = @counts
-  reply = match edit @works {
-    :in_c(mechanics) => mechanics.run_old_core(amount)
-    :on_paper(paper) => paper.run_old_core(edit counters, amount)
-  }
+  reply = @works.run_old_core(edit counters, amount)
+  @check_old_core(amount, reply, counters)
+  @counts = counters
+  reply
+}
 
-  if @works is :in_c(mechanics) { counters = mechanics.counts() }
+// Panics unless a core that keeps the rules could have gone from the books to `counters`.
+fn Machine.check_old_core(self, amount: Amount, reply: Reply, counters: Counts) {
   owed = if reply is :presented { amount } else { 0 }
   if value(counters.tray) != owed or note_count(counters.tray) > max_bundle {
     panic("the old core presented {counters.tray} for {owed} pesos")
@@ -230,9 +192,14 @@ pub fn Machine.run_old_core(edit self, amount: Amount) -> Reply {
   if not is_balanced or not has_only_fed(@counts, counters) or counters.stacker != no_notes {
     panic("the old core's counts can't go from {@counts} to {counters}")
   }
+}
 
-  @counts = counters
-  reply
+// The claims use `has_only_fed_since` and not this, so that they'd catch a slip in it.
+fn has_only_fed(before: Counts, after: Counts) -> Bool {
+  after.uncollected == before.uncollected and after.paid == before.paid and every slot in 0..slots {
+    after.cassettes[slot] <= before.cassettes[slot]
+      and after.rejected[slot] >= before.rejected[slot]
+  }
 }
 
 fn move_all(edit from: Notes, edit to: Notes) {
@@ -241,12 +208,4 @@ fn move_all(edit from: Notes, edit to: Notes) {
 
   for slot in 0..slots { to[slot] += from[slot] }
   from = no_notes
-}
-
-fn Machine.audit(self) {
-  :in_c(mechanics) = @works else return
-  counters = mechanics.counts()
-  if counters != @counts {
-    panic("the C module counts {counters}, but the books have {@counts}")
-  }
 }

@@ -1,5 +1,6 @@
 import sim
 import tasks
+import ./dispenser { Dispenser }
 
 fn stocked() -> Machine {
   var machine = Machine.new()
