@@ -2,10 +2,10 @@
 import ./dispenser { Dispenser }
 import ./journal { Entry }
 import ./loads { Load, has_notes_for, is_ever_loaded, is_ever_met, is_met }
-import ./machine { Kind }
 import ./notes { Slot, SlotSet, pesos, slots }
 import ./shadow { Core }
 import ./trial { Reserve, Shortfall, Trial, Usage, try_load }
+import ./works { Works }
 
 // Notes come in straps, and a cassette only takes whole ones.
 const strap = 100
@@ -37,8 +37,8 @@ pub fn advise(core: Core, first: Load, entries: [Entry], reserve: Reserve) -> Ad
   proved require is_in_straps(first, first)
 
   // A call into the C costs far more than the move that it makes. So however many loads are tried,
-  // at most one replay is on the C mechanics.
-  claim Dispenser.new.calls.size <= 1
+  // just one replay is on the C mechanics.
+  claim Dispenser.new.calls.size == 1
 
   // No advised count is below the reserve, and no strap is spent on a note that nobody could get.
   claim if result.trial is :lasted(_) {
@@ -63,8 +63,9 @@ pub fn advise(core: Core, first: Load, entries: [Entry], reserve: Reserve) -> Ad
   claim is_in_straps(result.load, first) and result.reserve == reserve
 
   // What's said of the load is what its replay on the C showed.
-  claim last try_load(kind, on_core, tried, replayed, to_keep) returned outcome
-    and (kind, on_core, tried, to_keep) == (Kind.in_c, core, result.load, reserve)
+  claim last try_load(on_works, on_core, tried, replayed, to_keep) returned outcome
+    and on_works is :in_c(_)
+    and (on_core, tried, to_keep) == (core, result.load, reserve)
     and identical(replayed, entries)
     and outcome == result.trial
 
@@ -78,7 +79,7 @@ pub fn advise(core: Core, first: Load, entries: [Entry], reserve: Reserve) -> Ad
     }
   }
 
-  trial = try_load(:in_c, core, advice.load, entries, reserve)
+  trial = try_load(Works.new_in_c(), core, advice.load, entries, reserve)
   if trial != advice.trial {
     panic("the C module and its model on paper disagree about a load")
   }
@@ -116,7 +117,7 @@ fn search(core: Core, first: Load, entries: [Entry], reserve: Reserve) -> Advice
     decreases room_in(load)
 
     // A larger load changes the core's earlier choices too, so each trial is from the start.
-    trial = try_load(:on_paper, core, load, entries, reserve)
+    trial = try_load(Works.new_on_paper(), core, load, entries, reserve)
     :fell_short(shortfall) = trial else return Advice { load, reserve, trial }
     load = next_load(load, shortfall.is_short) else return Advice { load, reserve, trial }
   }

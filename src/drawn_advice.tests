@@ -12,6 +12,7 @@ import ./notes { Slot }
 import ./printed_tables { Tables, read_tables }
 import ./shadow { Core }
 import ./trial { try_load }
+import ./works { Works }
 
 // Each strap of a reserve takes another replay, so the largest are left to the fixed cases.
 type SmallReserve = Int where 1 <= it < 40
@@ -114,7 +115,7 @@ test "an advised load keeps the chosen reserve after --load, and pays as many as
 // So this tries 100 of each note, and the journal has to load them all.
 fn expect_true_reason(core: Core, reserve: Int, entries: [Entry]) {
   load: Load = [100; 6]
-  trial = try_load(:on_paper, core, load, entries, reserve)
+  trial = try_load(Works.new_on_paper(), core, load, entries, reserve)
   said = Advice { load, reserve, trial }.describe(core).cut_text("no load found: ").1 else return
   when = said.trim().last_bytes(16)
   with_tool(() => {

@@ -2,15 +2,12 @@
 //
 // Nothing can be proved about C, so the claims are about the books. Each move is made in both, and
 // then the works are audited against the books.
-import ./dispenser { Counts, Feed, Mechanics, Misfeed, Position, Reply }
+import ./dispenser { Counts, Feed, Misfeed, Position, Reply }
 import ./notes { Amount, Count, Notes, Slot, max_bundle, no_notes, note_count, slots, value }
-import ./paper { Paper }
 import ./works { Works }
 
 // The count in each cassette that the crew swaps in, or none for a slot that they leave alone.
 pub type Refill = [Count?; slots]
-
-pub type Kind = in_c | on_paper
 
 pub type Machine {
   works: Works,
@@ -29,12 +26,7 @@ fn total_in(counts: Counts, slot: Slot) -> Int {
     + counts.paid[slot]
 }
 
-pub fn Machine.new(kind: Kind = :in_c) -> Machine {
-  match kind {
-    :in_c => Machine { works: :in_c(Mechanics.new()) }
-    :on_paper => Machine { works: :on_paper(Paper.new()) }
-  }
-}
+pub fn Machine.new(take works: Works) -> Machine { Machine { works } }
 
 pub spec fn Machine.is_in_c(self) -> Bool { @works is :in_c(_) }
 

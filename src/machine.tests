@@ -3,7 +3,7 @@ import tasks
 import ./dispenser { Dispenser }
 
 fn stocked() -> Machine {
-  var machine = Machine.new()
+  var machine = Machine.new(Works.new_in_c())
   machine.refill([none, none, 10, none, 10, none])
   machine
 }
@@ -95,20 +95,20 @@ test "the old core takes the largest notes first" {
 }
 
 test "the old core refuses when largest-first leaves a remainder, or too many notes" {
-  var machine = Machine.new()
+  var machine = Machine.new(Works.new_in_c())
   machine.refill([none, none, none, 99, 9, none])
   expect machine.run_old_core(each(600, 10_900, Int.max_value())) == :refused(:lack_of_notes)
   expect machine.counts == Counts { cassettes: machine.loaded }
 }
 
 test "the old core may fill the presenter" {
-  var machine = Machine.new()
+  var machine = Machine.new(Works.new_in_c())
   machine.refill([none, none, none, 99, 9, none])
   expect machine.run_old_core(10_700) == :presented and machine.counts.tray == [0, 0, 0, 31, 9, 0]
 }
 
 test "a huge amount isn't cut down to one that the old core can pay" {
-  var machine = Machine.new()
+  var machine = Machine.new(Works.new_in_c())
   machine.refill([none, none, none, none, 1, 1])
   for amount in [(1 << 32) + 1000, (1000 << 32) + 1000, (1 << 62) + 1500] {
     expect machine.run_old_core(amount) == :refused(:lack_of_notes)

@@ -1,8 +1,9 @@
 // Notes are listed as [20s, 50s, 100s, 200s, 500s, 1000s].
 import ./dispenser { Counts }
+import ./works { Works }
 
 fn holding(notes: Notes) -> Machine {
-  var machine = Machine.new()
+  var machine = Machine.new(Works.new_in_c())
   machine.refill([notes[0], notes[1], notes[2], notes[3], notes[4], notes[5]])
   machine
 }

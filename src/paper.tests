@@ -3,9 +3,10 @@ import ./drawn_journals { Few, LightStep, ask, flaws_in_a_row, light_entries, sw
 import ./journal { Event }
 import ./machine { Machine }
 import ./shadow { Core, serve }
+import ./works { Works }
 
 fn expect_same_as_c(core: Core, events: [Event]) {
-  var on_paper = Machine.new(:on_paper), in_c = Machine.new(:in_c)
+  var on_paper = Machine.new(Works.new_on_paper()), in_c = Machine.new(Works.new_in_c())
   for event in events {
     match event {
       :refill(refill) => {

@@ -4,6 +4,7 @@ import ./dispenser { Counts, Misfeed, Position, Reply }
 import ./machine { Machine, Refill }
 import ./new_core
 import ./notes { Amount, Notes, Slot, max_bundle, no_notes, note_count, pays, slots, value }
+import ./works { Works }
 
 pub table Core | label: Str {
   older        | "old"
@@ -99,7 +100,9 @@ pub type Shadow { older: Machine, newer: Machine }
   claim @older.is_idle() and @newer.is_idle()
   claim @older.is_in_c() and @newer.is_in_c()
 
-pub fn Shadow.new() -> Shadow { Shadow { older: Machine.new(), newer: Machine.new() } }
+pub fn Shadow.new() -> Shadow {
+  Shadow { older: Machine.new(Works.new_in_c()), newer: Machine.new(Works.new_in_c()) }
+}
 
 pub fn Shadow.of(self, core: Core) -> read Machine {
   claim identical(result, if core is :older { @older } else { @newer })

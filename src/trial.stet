@@ -3,13 +3,14 @@ import ./choice { choose }
 import ./dispenser { Dispenser }
 import ./journal { Entry }
 import ./loads { Load, edited, is_edit_of, is_left_in, is_met }
-import ./machine { Kind, Machine }
+import ./machine { Machine }
 import ./notes {
   Amount, Count, Notes, Slot, SlotSet, cassette_capacity, max_bundle, no_notes, note_count, pays,
   slots, value,
 }
 import ./paper { old_choice }
 import ./shadow { Core, Service, serve }
+import ./works { Works }
 
 // The fewest notes that a withdrawal may leave in a cassette.
 pub type Reserve = Int where 1 <= it <= 9900
@@ -30,10 +31,16 @@ pub type Cause = fall | refusal
 
 // It stops when a cassette falls below the reserve, since nothing after that could make the load
 // last. It plays on past a refusal, which only decides the trial of a load that keeps the reserve.
-pub fn try_load(kind: Kind, core: Core, load: Load, entries: [Entry], reserve: Reserve) -> Trial {
+pub fn try_load(
+  take works: Works,
+  core: Core,
+  load: Load,
+  entries: [Entry],
+  reserve: Reserve,
+) -> Trial {
   // One machine gets each entry once, in order, with its refills edited as `--load` edits them.
-  claim Machine.new.calls.size == 1 and Machine.new(kind) called
-  claim Dispenser.new.calls.size == if kind is :in_c { 1 } else { 0 }
+  claim Machine.new.calls.size == 1 and Dispenser.new never called
+  claim before Machine.new(given) { identical(given, works) }
   claim before Machine.refill(_, given) {
     entries.get(events_played())?.event is some(:refill(written))
       and is_edit_of(given, written, load)
@@ -96,7 +103,7 @@ pub fn try_load(kind: Kind, core: Core, load: Load, entries: [Entry], reserve: R
       and when == entry.when
   }
 
-  var machine = Machine.new(kind), usage = Usage {}
+  var machine = Machine.new(works), usage = Usage {}
   var first_want: Shortfall? = none
   for at, entry in entries {
     invariant events_played() == at and has_lasted_so_far(reserve) and usage.is_true_so_far()

@@ -9,8 +9,8 @@ fn try_hundreds(core: Core, events: [Str], reserve: Reserve = 40) -> Trial {
   }
 
   hundreds: Load = [100; 6]
-  trial = try_load(:in_c, core, hundreds, journal.entries, reserve)
-  expect try_load(:on_paper, core, hundreds, journal.entries, reserve) == trial
+  trial = try_load(Works.new_in_c(), core, hundreds, journal.entries, reserve)
+  expect try_load(Works.new_on_paper(), core, hundreds, journal.entries, reserve) == trial
   trial
 }
 

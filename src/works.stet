@@ -1,5 +1,5 @@
 // What makes a machine's moves: the C mechanics, or their copy on paper, which is many times
-// faster. Only this module needs to know which it is.
+// faster.
 //
 // The C counts its own notes. Paper doesn't, so it's told what the machine's books say.
 import ./dispenser { Counts, Dispenser, Feed, Mechanics, Misfeed, Position, Reply }
@@ -7,6 +7,9 @@ import ./notes { Amount, Count, Slot }
 import ./paper { Paper }
 
 pub type Works = in_c(Mechanics) | on_paper(Paper)
+
+pub fn Works.new_in_c() -> Works { :in_c(Mechanics.new()) }
+pub fn Works.new_on_paper() -> Works { :on_paper(Paper.new()) }
 
 // The moves that empty a whole place and report nothing. In `settle`, the crew takes away what's in
 // the bin.
