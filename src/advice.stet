@@ -188,8 +188,8 @@ fn describe_load(load: Load, usage: Usage) -> Text {
 fn describe_shortfall(shortfall: Shortfall, reserve: Reserve) -> Text {
   smallest = shortfall.is_short.find(true) else panic("a shortfall has a short cassette")
   reason = match shortfall.cause {
-    :fall => "{pesos[smallest]}s fall below {reserve}"
-    :refusal => "too few {pesos[smallest]}s for a customer"
+    :below_reserve => "{pesos[smallest]}s fall below {reserve}"
+    :too_few => "too few {pesos[smallest]}s for a customer"
   }
 
   "no load found: {reason} at {shortfall.when}\n"

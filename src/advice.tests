@@ -23,8 +23,10 @@ test "if all that fell short are full, a strap is added to every other note with
 expect next_load([9900, none, none, none, 9900, 9900], large_notes) is none
 
 test "no load found names the cause, and the smallest note that was short" {
-  (cause, reason) =
-    each((Cause.fall, "500s fall below 10"), (Cause.refusal, "too few 500s for a customer"))
+  (cause, reason) = each(
+    (Cause.below_reserve, "500s fall below 10"),
+    (Cause.too_few, "too few 500s for a customer"),
+  )
   expect describe_shortfall(
     Shortfall { cause, when: "2027-01-04 13:29", is_short: large_notes },
     10,

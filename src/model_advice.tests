@@ -12,8 +12,8 @@ data Visit {
   before: Notes,
   after: Notes,
   is_refused: Bool,
-  short: List<Slot>,
-  wanting: List<Slot>,
+  below_reserve: List<Slot>,
+  too_few: List<Slot>,
 }
 
 fn visits(core: Core, load: Notes, entries: [Entry], reserve: Int) -> List<Visit> {
@@ -34,15 +34,23 @@ fn visits(core: Core, load: Notes, entries: [Entry], reserve: Int) -> List<Visit
         before = model.stock()
         bundle = model.withdraw(asked.amount)
         after = model.stock()
-        short = every_slot.filter(slot => said[slot] != 0 and after[slot] < reserve)
+        below_reserve = every_slot.filter(slot => said[slot] != 0 and after[slot] < reserve)
         is_refused = bundle is none
-        wanting = if is_refused and not model.has_given_up {
-          too_few(core, asked.amount, after)
+        too_few = if is_refused and not model.has_given_up {
+          slots_with_too_few(core, asked.amount, after)
         } else {
           List<Slot>()
         }
 
-        seen.push(Visit { when: entry.when, said, before, after, is_refused, short, wanting })
+        seen.push(Visit {
+          when: entry.when,
+          said,
+          before,
+          after,
+          is_refused,
+          below_reserve,
+          too_few,
+        })
       }
     }
   }
@@ -51,7 +59,7 @@ fn visits(core: Core, load: Notes, entries: [Entry], reserve: Int) -> List<Visit
 }
 
 // Asks a second machine, which has plenty of each note that's left, and sees what it took more of.
-fn too_few(core: Core, amount: Int, left: Notes) -> List<Slot> {
+fn slots_with_too_few(core: Core, amount: Int, left: Notes) -> List<Slot> {
   var plenty: Refill = [none; 6], fuller = Model.new(core)
   for slot in 0..6 {
     if left[slot] != 0 { plenty[slot] = 100 }
@@ -79,10 +87,10 @@ fn advice_for(core: Core, entries: [Entry], reserve: Int) -> Text {
   for slot in covered { load[slot] = 100 }
   var seen = visits(core, load, entries, reserve)
   loop {
-    if seen.first_where(visit => not visit.short.is_empty()) is some(visit) {
-      for slot in visit.short { load[slot] += 100 }
-    } else if seen.first_where(visit => not visit.wanting.is_empty()) is some(visit) {
-      for slot in visit.wanting { load[slot] += 100 }
+    if seen.first_where(visit => not visit.below_reserve.is_empty()) is some(visit) {
+      for slot in visit.below_reserve { load[slot] += 100 }
+    } else if seen.first_where(visit => not visit.too_few.is_empty()) is some(visit) {
+      for slot in visit.too_few { load[slot] += 100 }
     } else {
       break
     }

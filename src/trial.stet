@@ -24,13 +24,16 @@ pub type Trial = lasted(Usage) | fell_short(Shortfall)
 pub data Usage { refused: Int = 0, lowest: [LowPoint?; slots] = [none; slots] }
 pub data LowPoint { count: Count, when: Text }
 
-// The first withdrawal to leave a cassette below the reserve, and each one that it left so. Failing
-// that, it's the first to be refused for want of fuller cassettes, and each one that had too few.
+// The withdrawal that a load is turned down for, and each cassette that was short at it.
 pub data Shortfall { cause: Cause, when: Text, is_short: SlotSet }
-pub type Cause = fall | refusal
 
-// It stops when a cassette falls below the reserve, since nothing after that could make the load
-// last. It plays on past a refusal, which only decides the trial of a load that keeps the reserve.
+pub type Cause =
+  | below_reserve  // it left cassettes below the reserve
+  | too_few        // it was refused, though full cassettes would have paid it
+
+// It stops at the first withdrawal that leaves a cassette below the reserve, since nothing after
+// that could make the load last. It plays on past the first customer for whom there are too few
+// notes, who only decides the trial of a load that keeps the reserve.
 pub fn try_load(
   take works: Works,
   core: Core,
@@ -64,7 +67,7 @@ pub fn try_load(
 
   // A fall is reported if there was one, and only then.
   claim if result is :fell_short(shortfall) {
-    (shortfall.cause is :fall) == not has_lasted_so_far(reserve)
+    (shortfall.cause is :below_reserve) == not has_lasted_so_far(reserve)
   }
 
   // It's a true account of the first withdrawal that left a cassette short.
@@ -104,7 +107,7 @@ pub fn try_load(
   }
 
   var machine = Machine.new(works), usage = Usage {}
-  var first_want: Shortfall? = none
+  var first_too_few: Shortfall? = none
   for at, entry in entries {
     invariant events_played() == at and has_lasted_so_far(reserve) and usage.is_true_so_far()
     invariant every slot in 0..slots {
@@ -113,10 +116,10 @@ pub fn try_load(
       }
     }
 
-    invariant if first_want is some(want) {
-      want.cause is :refusal
+    invariant if first_too_few is some(shortfall) {
+      shortfall.cause is :too_few
         and reserve < 40
-        and want.is_short.has(true)
+        and shortfall.is_short.has(true)
         and has_refused_a_payable_amount()
     }
 
@@ -125,47 +128,52 @@ pub fn try_load(
       :misfeed(slot, position, misfeed) => machine.flaw(slot, position, misfeed)
       :withdraw(withdrawal) => {
         service = serve(edit machine, core, withdrawal)
-        is_short = short_cassettes(service, reserve)
-        if is_short.has(true) {
-          return :fell_short(Shortfall { cause: :fall, when: entry.when, is_short })
+        is_below = cassettes_below_reserve(service, reserve)
+        if is_below.has(true) {
+          return :fell_short(Shortfall {
+            cause: :below_reserve,
+            when: entry.when,
+            is_short: is_below,
+          })
         }
 
         usage.add(entry.when, service)
-        if first_want is none
-            and wanting_cassettes(core, withdrawal.amount, service) is some(wanting) {
-          first_want = Shortfall { cause: :refusal, when: entry.when, is_short: wanting }
+        if first_too_few is none
+            and cassettes_with_too_few(core, withdrawal.amount, service) is some(has_too_few) {
+          first_too_few = Shortfall { cause: :too_few, when: entry.when, is_short: has_too_few }
         }
       }
     }
   }
 
-  if first_want is some(shortfall) { :fell_short(shortfall) } else { :lasted(usage) }
+  if first_too_few is some(shortfall) { :fell_short(shortfall) } else { :lasted(usage) }
 }
 
 // A trial ends before any cassette can be found drained. So one that's empty when a customer
 // arrives isn't loaded yet, or its latest refill said 0, and it doesn't count.
-fn short_cassettes(service: Service, reserve: Reserve) -> SlotSet {
-  var is_short = [false; slots]
+fn cassettes_below_reserve(service: Service, reserve: Reserve) -> SlotSet {
+  var is_below = [false; slots]
   for slot in 0..slots {
-    is_short[slot] = service.before.cassettes[slot] > 0 and service.after.cassettes[slot] < reserve
+    is_below[slot] = service.before.cassettes[slot] > 0 and service.after.cassettes[slot] < reserve
   }
 
-  is_short
+  is_below
 }
 
-// The cassettes that had too few notes, if `service` is a refusal that full ones would have
-// avoided.
-fn wanting_cassettes(core: Core, amount: Amount, service: Service) -> SlotSet? {
+// The cassettes that had too few notes for the bundle that full ones would have paid. Returns none
+// unless `service` is a refusal that full ones would have avoided.
+fn cassettes_with_too_few(core: Core, amount: Amount, service: Service) -> SlotSet? {
   proved require every slot in 0..slots {
     (service.before.cassettes[slot] == 0) == (service.after.cassettes[slot] == 0)
   }
 
-  // Only a cassette with less than a full bundle is blamed, and only for an amount that can be
-  // made.
-  claim if result is some(is_blamed) {
-    is_blamed.has(true) and not pays_if_any_load_could(service, amount) and every slot in 0..slots {
-      if is_blamed[slot] { 0 < service.after.cassettes[slot] < 40 }
-    }
+  // A cassette only has too few if it has less than a full bundle, and the amount can be made.
+  claim if result is some(has_too_few) {
+    has_too_few.has(true)
+      and not pays_if_any_load_could(service, amount)
+      and every slot in 0..slots {
+        if has_too_few[slot] { 0 < service.after.cassettes[slot] < 40 }
+      }
   }
 
   claim if result is none and core is :newer and service.outcome is :no_combination {
@@ -175,6 +183,8 @@ fn wanting_cassettes(core: Core, amount: Amount, service: Service) -> SlotSet? {
 
   if service.outcome is :presented(_) | :gave_up { return none }
 
+  // A cassette that still has a full bundle can't have too few. That's the usual case, and seeing
+  // it here saves planning a bundle at every refusal.
   left = service.after.cassettes
   if left.all(count => count == 0 or count >= max_bundle) { return none }
 
@@ -188,9 +198,9 @@ fn wanting_cassettes(core: Core, amount: Amount, service: Service) -> SlotSet? {
     :newer => choose(amount, full, max_bundle)
   }
 
-  var is_wanting = [false; slots]
-  for slot in 0..slots { is_wanting[slot] = left[slot] < bundle[slot] }
-  if is_wanting.has(true) { is_wanting } else { none }
+  var has_too_few = [false; slots]
+  for slot in 0..slots { has_too_few[slot] = left[slot] < bundle[slot] }
+  if has_too_few.has(true) { has_too_few } else { none }
 }
 
 fn Usage.add(edit self, when: Str, service: Service) {

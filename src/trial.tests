@@ -23,7 +23,7 @@ fn thousands(count: Count, minute: Int, refused: Int = 0) -> Trial {
   :lasted(usage)
 }
 
-fn short_of_thousands(minute: Int, cause: Cause = :fall) -> Trial {
+fn short_of_thousands(minute: Int, cause: Cause = :below_reserve) -> Trial {
   :fell_short(Shortfall {
     cause,
     when: at(minute),
@@ -103,7 +103,7 @@ test "a shortfall has every cassette that its withdrawal left below 40" {
     "withdraw 1500",
   ]
   expect try_hundreds(each(Core.all), events) == :fell_short(Shortfall {
-    cause: :fall,
+    cause: :below_reserve,
     when: at(8),
     is_short: [false, false, false, false, true, true],
   })
@@ -114,7 +114,7 @@ const down_to_20: List<Str> = ["refill 1x1000", "withdraw 40000", "withdraw 4000
 
 test "a load that keeps the reserve doesn't last if fuller cassettes would have paid somebody" {
   events = down_to_20 + ["withdraw 21000", "withdraw 22000", "refill 1x1000", "withdraw 1000"]
-  expect try_hundreds(each(Core.all), events, 10) == short_of_thousands(3, :refusal)
+  expect try_hundreds(each(Core.all), events, 10) == short_of_thousands(3, :too_few)
 }
 
 test "a cassette that falls below the reserve counts ahead of an earlier refusal" {
@@ -124,12 +124,12 @@ test "a cassette that falls below the reserve counts ahead of an earlier refusal
 
 test "a refusal counts if it's a misfeed that left too few notes" {
   events = down_to_20 + ["misfeed 1000 skew", "withdraw 20000"]
-  expect try_hundreds(each(Core.all), events, 10) == short_of_thousands(4, :refusal)
+  expect try_hundreds(each(Core.all), events, 10) == short_of_thousands(4, :too_few)
 }
 
 test "a refusal is put down to just the cassettes that had too few notes for it" {
   events = down_to_20 + ["refill 1x20", "withdraw 800", "withdraw 800", "withdraw 21020"]
-  expect try_hundreds(each(Core.all), events, 10) == short_of_thousands(6, :refusal)
+  expect try_hundreds(each(Core.all), events, 10) == short_of_thousands(6, :too_few)
 }
 
 test "a load still lasts if it only refuses what full cassettes would" {
@@ -146,7 +146,7 @@ test "the old core's needless refusal only counts if full cassettes would have a
     "refill 1x200 1x500", "withdraw 20000", "withdraw 20000", "withdraw 500", "withdraw 10000",
   ]
   expect try_hundreds(:older, odd_500s, 10) == :fell_short(Shortfall {
-    cause: :refusal,
+    cause: :too_few,
     when: at(4),
     is_short: [false, false, false, false, true, false],
   })
