@@ -1,15 +1,11 @@
 // Finds a standing load that would have lasted, by the steps that the operator would take by hand.
 import ./dispenser { Dispenser }
 import ./journal { Entry }
-import ./loads { Load, has_notes_for, is_ever_loaded, is_ever_met, is_met }
-import ./notes { Slot, SlotSet, pesos, slots }
+import ./loads { Load, is_ever_loaded, is_ever_met, was_loaded, was_met }
+import ./notes { Slot, SlotSet, fullest_load, pesos, slots, strap }
 import ./shadow { Core }
 import ./trial { Reserve, Shortfall, Trial, Usage, try_load }
 import ./works { Works }
-
-// Notes come in straps, and a cassette only takes whole ones.
-const strap = 100
-const fullest = 9900
 
 // The last load that was tried, and how it did. If it fell short, no load was found.
 pub data Advice { load: Load, reserve: Reserve, trial: Trial }
@@ -18,7 +14,7 @@ pub data Advice { load: Load, reserve: Reserve, trial: Trial }
 pub fn first_load(entries: [Entry]) -> Load? {
   claim every slot in 0..slots {
     count = if result is some(load) { load[slot] } else { none }
-    if has_notes_for(slot, entries) { count == 100 } else { count is none }
+    if was_loaded(slot, entries) { count == 100 } else { count is none }
   }
 
   claim if result is some(load) {
@@ -34,7 +30,7 @@ pub fn first_load(entries: [Entry]) -> Load? {
 }
 
 pub fn advise(core: Core, first: Load, entries: [Entry], reserve: Reserve) -> Advice {
-  proved require is_in_straps(first, first)
+  proved require is_in_straps(first)
 
   // A call into the C costs far more than the move that it makes. So however many loads are tried,
   // just one replay is on the C mechanics.
@@ -44,7 +40,7 @@ pub fn advise(core: Core, first: Load, entries: [Entry], reserve: Reserve) -> Ad
   claim if result.trial is :lasted(_) {
     every slot in 0..slots {
       if result.load[slot] is some(count) {
-        count >= reserve and (is_met(slot, entries) or count - 100 < reserve)
+        count >= reserve and (was_met(slot, entries) or count - 100 < reserve)
       }
     }
   }
@@ -55,12 +51,14 @@ pub fn advise(core: Core, first: Load, entries: [Entry], reserve: Reserve) -> Ad
   }
 
   claim last search returned found and found.trial == result.trial and every slot in 0..slots {
-    if is_met(slot, entries) or result.trial is :fell_short(_) {
+    if was_met(slot, entries) or result.trial is :fell_short(_) {
       result.load[slot] == found.load[slot]
     }
   }
 
-  claim is_in_straps(result.load, first) and result.reserve == reserve
+  claim is_in_straps(result.load)
+    and has_same_notes(result.load, first)
+    and result.reserve == reserve
 
   // What's said of the load is what its replay on the C showed.
   claim last try_load(on_works, on_core, tried, replayed, to_keep) returned outcome
@@ -71,24 +69,34 @@ pub fn advise(core: Core, first: Load, entries: [Entry], reserve: Reserve) -> Ad
 
   var advice = search(core, first, entries, reserve)
   if advice.trial is :lasted(_) {
-    // A replay shows nothing about a note that no withdrawal meets.
-    for slot in 0..slots {
-      if advice.load[slot] is not none and not is_ever_met(slot, entries) {
-        advice.load[slot] = reserve.round_up(strap)
-      }
-    }
+    advice.load = with_reserve_where_unmet(advice.load, entries, reserve)
   }
 
-  trial = try_load(Works.new_in_c(), core, advice.load, entries, reserve)
-  if trial != advice.trial {
-    panic("the C module and its model on paper disagree about a load")
-  }
-
+  advice.check_on_c(core, entries)
   advice
 }
 
+// A replay shows nothing about a note that no withdrawal meets, so it gets the fewest straps that
+// hold the reserve.
+fn with_reserve_where_unmet(take load: Load, entries: [Entry], reserve: Reserve) -> Load {
+  for slot in 0..slots {
+    if load[slot] is not none and not is_ever_met(slot, entries) {
+      load[slot] = reserve.round_up(strap)
+    }
+  }
+
+  load
+}
+
+// The search was on paper. This panics unless the C does the same with the load that it ended at.
+fn Advice.check_on_c(self, core: Core, entries: [Entry]) {
+  if try_load(Works.new_in_c(), core, @load, entries, @reserve) != @trial {
+    panic("the C module and its model on paper disagree about a load")
+  }
+}
+
 fn search(core: Core, first: Load, entries: [Entry], reserve: Reserve) -> Advice {
-  proved require is_in_straps(first, first)
+  proved require is_in_straps(first)
   claim Dispenser.new never called
 
   // It follows the steps, and stops at the first load that lasts.
@@ -109,7 +117,9 @@ fn search(core: Core, first: Load, entries: [Entry], reserve: Reserve) -> Advice
   claim last try_load(_, _, tried, _, _) returned outcome
     and tried == result.load
     and outcome == result.trial
-  claim is_in_straps(result.load, first) and result.reserve == reserve
+  claim is_in_straps(result.load)
+    and has_same_notes(result.load, first)
+    and result.reserve == reserve
   claim if result.trial is :fell_short(_) { room_in(result.load) == 0 }
 
   var load = first
@@ -126,10 +136,11 @@ fn search(core: Core, first: Load, entries: [Entry], reserve: Reserve) -> Advice
 // Adds to the cassettes that fell short or, if they're full, to the others. Returns none if every
 // cassette is full.
 fn next_load(load: Load, is_short: SlotSet) -> Load? {
-  proved require is_in_straps(load, load)
+  proved require is_in_straps(load)
   claim if result is some(next) {
     is_next_step(next, load, is_short)
-      and is_in_straps(next, load)
+      and is_in_straps(next)
+      and has_same_notes(next, load)
       and 0 <= room_in(next) < room_in(load)
   } else {
     room_in(load) == 0
@@ -140,7 +151,7 @@ fn next_load(load: Load, is_short: SlotSet) -> Load? {
 
 // Returns none if there's no room in any of the chosen cassettes.
 fn add_straps(load: Load, is_chosen: SlotSet) -> Load? {
-  proved require is_in_straps(load, load)
+  proved require is_in_straps(load)
   claim (result is none)
     == every slot in 0..slots { not is_chosen[slot] or room_at(load, slot) == 0 }
   claim if result is some(larger) {
@@ -155,7 +166,7 @@ fn add_straps(load: Load, is_chosen: SlotSet) -> Load? {
 
   var larger = load
   for slot in 0..slots {
-    if is_chosen[slot] and load[slot] is some(count) and count < fullest {
+    if is_chosen[slot] and load[slot] is some(count) and count < fullest_load {
       larger[slot] = count + strap
     }
   }
@@ -195,14 +206,18 @@ fn describe_shortfall(shortfall: Shortfall, reserve: Reserve) -> Text {
   "no load found: {reason} at {shortfall.when}\n"
 }
 
-// The rest is what the claims hold the code to.
+// The rest is what the claims hold the code to. They spell out 100 and 9900, so that they'd catch
+// a slip in `strap` or `fullest_load`.
 
-// Whether `load` has the same notes as `first`, each in whole straps that fit in a cassette.
-spec fn is_in_straps(load: Load, first: Load) -> Bool {
+// Whether each count is of whole straps that fit in a cassette.
+spec fn is_in_straps(load: Load) -> Bool {
   every slot in 0..slots {
-    (load[slot] is none) == (first[slot] is none)
-      and if load[slot] is some(count) { 100 <= count <= 9900 and count % 100 == 0 }
+    if load[slot] is some(count) { 100 <= count <= 9900 and count % 100 == 0 }
   }
+}
+
+spec fn has_same_notes(one: Load, other: Load) -> Bool {
+  every slot in 0..slots { (one[slot] is none) == (other[slot] is none) }
 }
 
 // Step 3 of the advice.

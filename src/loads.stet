@@ -11,18 +11,18 @@ pub fn parse(list: Str) -> Load { parse_cassettes(list.split(',').list()) }
 
 // Whether any refill has a count above 0 for this note.
 pub fn is_ever_loaded(slot: Slot, entries: [Entry]) -> Bool {
-  claim result == has_notes_for(slot, entries)
+  claim result == was_loaded(slot, entries)
 
   entries.any(entry => entry.event is :refill(refill) and refill[slot] is some(count) and count > 0)
 }
 
 // Whether this note is in the machine during any withdrawal, even a refused one.
 pub fn is_ever_met(slot: Slot, entries: [Entry]) -> Bool {
-  claim result == is_met(slot, entries)
+  claim result == was_met(slot, entries)
 
   var is_in = false, has_met = false
   for at, entry in entries {
-    invariant is_in == is_left_in(slot, entries[..at]) and has_met == is_met(slot, entries[..at])
+    invariant is_in == is_left_in(slot, entries[..at]) and has_met == was_met(slot, entries[..at])
 
     if entry.event is :refill(refill) and refill[slot] is some(count) { is_in = count > 0 }
     if entry.event is :withdraw(_) and is_in { has_met = true }
@@ -33,9 +33,9 @@ pub fn is_ever_met(slot: Slot, entries: [Entry]) -> Bool {
 
 // The smallest listed note that `load` could make no difference to.
 pub fn first_never_loaded(load: Load, entries: [Entry]) -> Slot? {
-  claim if result is some(slot) { load[slot] is not none and not has_notes_for(slot, entries) }
+  claim if result is some(slot) { load[slot] is not none and not was_loaded(slot, entries) }
   claim if result is none {
-    every slot in 0..slots { load[slot] is none or has_notes_for(slot, entries) }
+    every slot in 0..slots { load[slot] is none or was_loaded(slot, entries) }
   }
 
   for slot in 0..slots {
@@ -76,7 +76,8 @@ pub fn edit_refills(edit entries: [Entry], load: Load) {
 
 // The rest is what the claims hold the code to.
 
-pub spec fn has_notes_for(slot: Slot, entries: [Entry]) -> Bool {
+// Whether any refill puts the note in the machine.
+pub spec fn was_loaded(slot: Slot, entries: [Entry]) -> Bool {
   any entry in entries {
     entry.event is :refill(refill) and (refill[slot] else 0) != 0
   }
@@ -91,10 +92,10 @@ pub spec fn is_edit_of(given: Refill, written: Refill, load: Load) -> Bool {
 }
 
 // Whether the note is ever in the machine during a withdrawal.
-pub spec fn is_met(slot: Slot, entries: [Entry]) -> Bool {
+pub spec fn was_met(slot: Slot, entries: [Entry]) -> Bool {
   latest = entries.last() else return false
   earlier = entries[..entries.size - 1]
-  is_met(slot, earlier) or (latest.event is :withdraw(_) and is_left_in(slot, earlier))
+  was_met(slot, earlier) or (latest.event is :withdraw(_) and is_left_in(slot, earlier))
 }
 
 // Whether the latest refill to name the note said more than 0.

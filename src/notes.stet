@@ -9,6 +9,10 @@ pub const pesos: [Int; slots] = [20, 50, 100, 200, 500, 1000]
 pub const cassette_capacity = 9999
 pub const max_bundle = 40
 
+// Notes come in straps, and advice only loads whole ones.
+pub const strap = 100
+pub const fullest_load = cassette_capacity / strap * strap
+
 pub type Count = Int where 0 <= it <= cassette_capacity
 
 // The pesos that a customer asks for.

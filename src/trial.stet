@@ -2,18 +2,18 @@
 import ./choice { choose }
 import ./dispenser { Dispenser }
 import ./journal { Entry }
-import ./loads { Load, edited, is_edit_of, is_left_in, is_met }
+import ./loads { Load, edited, is_edit_of, is_left_in, was_met }
 import ./machine { Machine }
 import ./notes {
-  Amount, Count, Notes, Slot, SlotSet, cassette_capacity, max_bundle, no_notes, note_count, pays,
-  slots, value,
+  Amount, Count, Notes, Slot, SlotSet, cassette_capacity, fullest_load, max_bundle, no_notes,
+  note_count, pays, slots, value,
 }
 import ./paper { old_choice }
 import ./shadow { Core, Service, serve }
 import ./works { Works }
 
-// The fewest notes that a withdrawal may leave in a cassette.
-pub type Reserve = Int where 1 <= it <= 9900
+// The fewest notes that a withdrawal may leave in a cassette. No advice could hold a larger one.
+pub type Reserve = Int where 1 <= it <= fullest_load
 
 // A cassette that still has a full bundle can do its part of any withdrawal.
 pub const default_reserve: Reserve = max_bundle
@@ -242,7 +242,7 @@ spec fn has_lasted_so_far(reserve: Int) -> Bool {
 
 spec fn holds_reserve_where_met(load: Load, entries: [Entry], reserve: Int) -> Bool {
   every slot in 0..slots {
-    if load[slot] is some(count) and count > 0 and is_met(slot, entries) { count >= reserve }
+    if load[slot] is some(count) and count > 0 and was_met(slot, entries) { count >= reserve }
   }
 }
 
