@@ -3,7 +3,7 @@ import ./dispenser { Dispenser }
 import ./journal { Entry }
 import ./loads { Load, is_ever_loaded, is_ever_met, was_loaded, was_met }
 import ./notes { Slot, SlotSet, fullest_load, pesos, slots, strap }
-import ./shadow { Core }
+import ./service { Core }
 import ./trial { Reserve, Shortfall, Trial, Usage, try_load }
 import ./works { Works }
 

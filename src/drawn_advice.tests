@@ -10,7 +10,7 @@ import ./model { faces }
 import ./model_advice { model_advice }
 import ./notes { Slot }
 import ./printed_tables { Tables, read_tables }
-import ./shadow { Core }
+import ./service { Core }
 import ./trial { try_load }
 import ./works { Works }
 

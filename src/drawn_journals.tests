@@ -9,7 +9,7 @@ import ./journal { Entry, Event }
 import ./machine { Refill }
 import ./model { faces }
 import ./notes { Amount, Count, Slot }
-import ./shadow { Withdrawal }
+import ./service { Withdrawal }
 
 pub type Few = Int where 0 <= it <= 15
 type Near = Int where 1 <= it <= 4

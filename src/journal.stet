@@ -7,7 +7,7 @@ import time
 import ./dispenser { Misfeed, Position }
 import ./machine { Refill }
 import ./notes { Amount, Count, Slot, pesos, slots }
-import ./shadow { Withdrawal }
+import ./service { Withdrawal }
 
 pub type Event = refill(Refill) | misfeed(Slot, Position, Misfeed) | withdraw(Withdrawal)
 

@@ -3,7 +3,7 @@ import ./choice { choose }
 import ./dispenser { Misfeed }
 import ./machine { Refill }
 import ./notes { Notes, Slot, value }
-import ./shadow { Core }
+import ./service { Core }
 
 pub const faces = [20, 50, 100, 200, 500, 1000]
 

@@ -4,7 +4,7 @@ import ./journal { Entry }
 import ./machine { Refill }
 import ./model { Model, faces }
 import ./notes { Notes, Slot }
-import ./shadow { Core }
+import ./service { Core }
 
 data Visit {
   when: Text,

@@ -2,7 +2,7 @@
 import ./drawn_journals { Few, LightStep, ask, flaws_in_a_row, light_entries, swap_one }
 import ./journal { Event }
 import ./machine { Machine }
-import ./shadow { Core, serve }
+import ./service { Core, serve }
 import ./works { Works }
 
 fn expect_same_as_c(core: Core, events: [Event]) {

@@ -1,5 +1,5 @@
 // Reads back what a printed report's tables say of one core.
-import ./shadow { Core }
+import ./service { Core }
 
 // `cassettes` has the rows of every table in turn, and `totals` goes by the label of each row.
 pub data Tables { cassettes: List<CassetteRow> = [], totals: Map<Text, Int> = Map() }

@@ -1,6 +1,7 @@
 // Puts what the two machines did into words.
 import ./notes { Notes, Slot, no_notes, pesos, slots }
-import ./shadow { Both, Core, Service, Withdrawal, bundles_differ }
+import ./service { Core, Service, Withdrawal }
+import ./shadow { Both, bundles_differ }
 
 // Returns none for a routine withdrawal, which is most of them.
 pub fn describe_withdrawal(when: Str, withdrawal: Withdrawal, served: Both<Service>) -> Text? {

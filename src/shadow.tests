@@ -51,7 +51,7 @@ test "both machines agree with a model that follows each note" (
       :withdraw(withdrawal) => {
         served = shadow.withdraw(withdrawal)
         service = served.of(core)
-        bundle: Notes? = if service.outcome is :presented(notes) { notes } else { none }
+        bundle: notes.Notes? = if service.outcome is :presented(notes) { notes } else { none }
         expect bundle == model.withdraw(withdrawal.amount)
         expect service.after.cassettes == model.stock() and service.after.rejected == model.rejected
       }

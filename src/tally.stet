@@ -2,7 +2,8 @@
 import unicode
 import ./machine { Machine, Refill }
 import ./notes { Notes, Slot, is_small, note_count, pesos, slots }
-import ./shadow { Both, Core, Service, Shadow, bundles_differ }
+import ./service { Core, Service }
+import ./shadow { Both, Shadow, bundles_differ }
 
 // One core's totals for the whole run.
 type Score {

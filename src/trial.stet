@@ -9,7 +9,7 @@ import ./notes {
   note_count, pays, slots, value,
 }
 import ./paper { old_choice }
-import ./shadow { Core, Service, serve }
+import ./service { Core, Service, serve }
 import ./works { Works }
 
 // The fewest notes that a withdrawal may leave in a cassette. No advice could hold a larger one.
