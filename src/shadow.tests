@@ -1,6 +1,7 @@
 // Notes are listed as [20s, 50s, 100s, 200s, 500s, 1000s].
 import ./drawn_journals { Few, LightStep, light_entries }
 import ./model { Model }
+import ./notes { Notes }
 
 test "the old core overlooks a combination that the new one pays" {
   var shadow = Shadow.new()
@@ -51,7 +52,7 @@ test "both machines agree with a model that follows each note" (
       :withdraw(withdrawal) => {
         served = shadow.withdraw(withdrawal)
         service = served.of(core)
-        bundle: notes.Notes? = if service.outcome is :presented(notes) { notes } else { none }
+        bundle: Notes? = if service.outcome is :presented(notes) { notes } else { none }
         expect bundle == model.withdraw(withdrawal.amount)
         expect service.after.cassettes == model.stock() and service.after.rejected == model.rejected
       }

@@ -1,6 +1,6 @@
 #!/bin/sh
 # Asks the built program for advice where cassettes reach 9900, which takes a hundred replays or
-# more. That's too slow on the simulated machine of src/main.tests.
+# more. That's too slow on the simulated machine of src/advice.tests.
 set -eu
 
 # Prints $1 withdrawals of $2 pesos, a minute apart from 08:01 on the day $3.
