@@ -102,7 +102,7 @@ Nothing is proved about the C, which has the old core and both machines' mechani
 **These are proved:**
 - The new core's bundle totals exactly the amount, in at most 40 notes. It refuses only if no allowed combination is left, and it finishes if each call into the C returns.
 - Each of its plans is the cheapest, with ties settled as above. It rejects nothing without a misfeed, and only purges a stack that can't be completed.
-- Both machines get each event once and in order. In the books, no note appears or vanishes, and none that was rejected or uncollected returns to a cassette.
+- Both machines get each event that the replay is given, once and in order, and "no combination exists" is only said when it's true. In the books, no note appears or vanishes, and none that was rejected or uncollected returns to a cassette.
 - The report describes just the withdrawals listed above, and its descriptions, counts, totals and times of running out match the books. That holds up to where the tables are lined up and the text is printed.
 - Putting a load into the journal changes just the listed counts above 0 in its refills.
 - The search for a load follows the steps above, on paper, and ends. An advised load keeps the reserve, and has the right "refused" and "lowest" counts. Under it, the new core pays every amount that full cassettes of the loaded notes could. This is about your journal, and promises nothing for other days.
@@ -114,7 +114,7 @@ Nothing is proved about the C, which has the old core and both machines' mechani
 
 **These are only tested,** most of them against a model on generated journals:
 - The C mechanics and the old core do what this page says, and their calls return. Paper does the same for the loads that the search turns down, and the checks above are made.
-- The journal and the options are read correctly, and reach the replay or the search. The report and the advice are printed in the right places, and the advice has the right words. Loads that reach 9900 notes have only a few fixed cases.
+- The journal and the options are read correctly, and reach the replay or the search, as does the starting load. The report and the advice are printed in the right places, and the advice has the right words and pesos. Loads that reach 9900 notes have only a few fixed cases.
 - `--load` prints what a journal edited by hand would. An advised load lasts when it's pasted there, and the old core then refuses nobody for want of fuller cassettes.
 - With a reserve below 40, the right refusal turns a load down, and the right cassettes get more notes.
 - Messages and exit codes are right, and no journal makes the program panic.
